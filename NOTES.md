@@ -1,0 +1,15 @@
+# Notes
+
+## Open questions about the spec
+- **Which steps can't the totals tell apart?** We list the groups of steps that were on exactly the same reported trips. The spec could also mean every step whose own cost the totals don't fix, but that's nearly all of them: adding 5 to every gateway and taking 5 from every relay changes no total. So that's a flag beside each fitted cost.
+- **When does exploration end?** One unlucky trip could hide the best path for good, so by default it only gets rarer. An option ends it once the exploring set is known.
+- **Can costs change over time?** We take it that they don't. An old trip counts as much as a new one.
+
+## Rules that must always hold
+1. Every suggestion is a connected path from start to finish that avoids closed steps.
+2. I get a suggestion whenever there is such a path.
+3. Outside exploration, no open path has a lower estimated total than the one I'm given.
+4. The exploring set spans every open path, and never holds more paths than the graph has steps.
+5. Estimates are the least-squares fit of all that I've reported, and a path that my reports say too little about gets no estimate.
+6. Steps are listed together exactly when they were on the same trips.
+7. A call that's refused changes nothing.

@@ -1,0 +1,3 @@
+// Learns the cheapest path through a network of stages when only each trip's total cost is seen.
+
+pub module
