@@ -1,0 +1,84 @@
+// A graph without cycles whose places and steps are numbered, and the cheapest path through it.
+
+pub data Link { from: Size, to: Size }
+
+// Places are numbered in the order of travel, and steps in the order of the places that they leave.
+// A step's number is its index in `links`, and a path is a list of those numbers.
+pub data Dag { place_count: Size, start: Size, finish: Size, links: List<Link> }
+  where start < finish < place_count,
+    every link in links { link.from < link.to < place_count },
+    every i in 1..links.size { links[i - 1].from <= links[i].from }
+
+pub type Cost = F64 where it.is_finite()
+
+// Whether these steps lead from `place` to the finish, each beginning where the last one ended.
+pub spec fn Dag.leads_to_finish(self, place: Int, path: [Size]) -> Bool {
+  (every step in path { step < @links.size })
+    and if path.size == 0 {
+      place == @finish
+    } else {
+      @links[path[0]].from == place
+        and @links[path[path.size - 1]].to == @finish
+        and every i in 1..path.size { @links[path[i - 1]].to == @links[path[i]].from }
+    }
+}
+
+pub spec fn Dag.is_open_path(self, is_open: [Bool], path: [Size]) -> Bool {
+  @leads_to_finish(@start, path) and every step in path { step < is_open.size and is_open[step] }
+}
+
+// The sum of a path's costs. Floats round, so the order of the additions is part of the definition.
+pub spec fn sum_along(costs: [Cost], path: [Size]) -> F64 {
+  if path.size == 0 { 0.0 } else { (costs.get(path[0]) else 0.0) + sum_along(costs, path[1..]) }
+}
+
+// Adds from the finish backward, as `cheapest_path` does, so that the two round alike.
+pub fn total_cost(costs: [Cost], path: [Size]) -> F64 {
+  require every step in path { step < costs.size }
+
+  claim identical(result, sum_along(costs, path))
+
+  var total = 0.0
+  for at, step in reverse path {
+    invariant identical(total, sum_along(costs, path[at..]))
+
+    total = costs[step] + total
+  }
+
+  total
+}
+
+// The best that can be done from some place: the cost of reaching the finish, and the step to take
+// first. The finish itself has no step.
+data Onward { cost: F64, step: Size? }
+
+// Returns the cheapest path that takes only open steps. Costs may be negative.
+pub fn Dag.cheapest_path(self, is_open: [Bool], costs: [Cost]) -> List<Size>? {
+  require is_open.size == @links.size, costs.size == @links.size
+
+  best = @best_onward(is_open, costs)
+  var path = List<Size>(), place = @start
+  while (try best[place]).step is some(step) {
+    path.push(step)
+    place = @links[step].to
+  }
+
+  path
+}
+
+// Returns the best way on from each place, or none for a place that's cut off from the finish.
+fn Dag.best_onward(self, is_open: [Bool], costs: [Cost]) -> List<Onward?> {
+  require is_open.size == @links.size, costs.size == @links.size
+
+  var best = List<Onward?>.filled(@place_count, none)
+  best[@finish] = Onward { cost: 0.0, step: none }
+  for step, link in reverse @links {
+    if not is_open[step] { continue }
+    rest = best[link.to] else continue
+    cost = costs[step] + rest.cost
+    if best[link.from] is some(known) and known.cost < cost { continue }
+    best[link.from] = Onward { cost, step }
+  }
+
+  best
+}

@@ -1,0 +1,25 @@
+import random
+import ./samples { open_paths, random_dag, stages }
+
+test "the cheapest path goes around a closed step" {
+  graph = stages(2, 2)
+  costs: List<Cost> = [1.0, 2.0, 7.0, -3.0]
+  expect graph.cheapest_path([true, true, true, true], costs) == [0, 3]
+  expect graph.cheapest_path([false, true, true, true], costs) == [1, 3]
+  expect graph.cheapest_path([true, true, false, false], costs) is none
+}
+
+test "no path is cheaper than the one that's found" (seed: u32) {
+  var rng = random.new(seed)
+  graph = random_dag(edit rng)
+  is_open = graph.links.map(_ => rng.chance(0.85))
+  costs = graph.links.map(_ => Cost(F64(rng.between(-20, 20)) / 10.0))
+  paths = open_paths(graph, is_open)
+
+  found = graph.cheapest_path(is_open, costs)
+  expect (found is none) == paths.is_empty()
+  if found is some(best) {
+    expect paths.has(best)
+    expect paths.all(path => total_cost(costs, best) <= total_cost(costs, path))
+  }
+}

@@ -1,0 +1,40 @@
+// Graphs for tests, and a slow, plain way to list their paths.
+import random
+import ./dag { Dag, Link }
+
+// A graph of up to 6 places and 12 steps. It often has parallel steps and dead ends, places before
+// the start or after the finish, and sometimes no path at all.
+pub fn random_dag(edit rng: random.Rng) -> Dag {
+  place_count = rng.between(2, 6)
+  var links = List<Link>()
+  for _ in 0..rng.between(1, 12) {
+    from = rng.below(place_count - 1)
+    links.push(Link { from, to: rng.between(from + 1, min(from + 2, place_count - 1)) })
+  }
+
+  links.sort_by(link => link.from)
+  margin = if place_count > 3 and rng.chance(0.2) { 1 } else { 0 }
+  Dag { place_count, start: margin, finish: place_count - 1 - margin, links }
+}
+
+// Stages in a row, each with a choice of `width` steps.
+pub fn stages(count: Size, width: Size) -> Dag {
+  links = List.filled_by(count * width, i => Link { from: i / width, to: i / width + 1 })
+  Dag { place_count: count + 1, start: 0, finish: count, links }
+}
+
+pub fn open_paths(graph: Dag, is_open: [Bool]) -> List<List<Size>> {
+  paths_from(graph, is_open, graph.start)
+}
+
+fn paths_from(graph: Dag, is_open: [Bool], place: Size) -> List<List<Size>> {
+  if place == graph.finish { return [[]] }
+
+  var paths = List<List<Size>>()
+  for step, link in graph.links {
+    if link.from != place or not is_open[step] { continue }
+    for rest in paths_from(graph, is_open, link.to) { paths.push([step] + rest) }
+  }
+
+  paths
+}
