@@ -1,5 +1,7 @@
 // A graph without cycles whose places and steps are numbered, and the cheapest path through it.
 
+part dag_proofs
+
 pub data Link { from: Size, to: Size }
 
 // Places are numbered in the order of travel, and steps in the order of the places that they leave.
@@ -7,7 +9,9 @@ pub data Link { from: Size, to: Size }
 pub data Dag { place_count: Size, start: Size, finish: Size, links: List<Link> }
   where start < finish < place_count,
     every link in links { link.from < link.to < place_count },
-    every i in 1..links.size { links[i - 1].from <= links[i].from }
+    every j in 0..links.size {
+      every i in 0..j { links[i].from <= links[j].from }
+    }
 
 pub type Cost = F64 where it.is_finite()
 
@@ -56,9 +60,31 @@ data Onward { cost: F64, step: Size? }
 pub fn Dag.cheapest_path(self, is_open: [Bool], costs: [Cost]) -> List<Size>? {
   require is_open.size == @links.size, costs.size == @links.size
 
+  claim if result is some(path) { @is_open_path(is_open, path) }
+  claim every other: List<Size> {
+    if @is_open_path(is_open, other) {
+      result is some(path) and sum_along(costs, path) <= sum_along(costs, other)
+    }
+  }
+
   best = @best_onward(is_open, costs)
+  prove every other: List<Size> {
+    if @is_open_path(is_open, other) {
+      best[@start] is some(onward) and onward.cost <= sum_along(costs, other)
+    }
+  } by {
+    no_path_is_cheaper(self, is_open, costs, best, @start, other)
+  }
+
+  if best[@start] is none { return none }
+  proof following_is_a_path(self, is_open, costs, best, @start)
+
   var path = List<Size>(), place = @start
-  while (try best[place]).step is some(step) {
+  while best[place]?.step is some(step) {
+    invariant place < @place_count and best[place] is not none
+    invariant path + @followed(best, place) == @followed(best, @start)
+    decreases @place_count - place
+
     path.push(step)
     place = @links[step].to
   }
@@ -70,9 +96,13 @@ pub fn Dag.cheapest_path(self, is_open: [Bool], costs: [Cost]) -> List<Size>? {
 fn Dag.best_onward(self, is_open: [Bool], costs: [Cost]) -> List<Onward?> {
   require is_open.size == @links.size, costs.size == @links.size
 
+  claim @is_best(is_open, costs, result, 0)
+
   var best = List<Onward?>.filled(@place_count, none)
   best[@finish] = Onward { cost: 0.0, step: none }
   for step, link in reverse @links {
+    invariant @is_best(is_open, costs, best, step)
+
     if not is_open[step] { continue }
     rest = best[link.to] else continue
     cost = costs[step] + rest.cost

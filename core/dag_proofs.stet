@@ -1,0 +1,91 @@
+// Why `cheapest_path` is right. Nothing here is compiled.
+part of dag
+
+// Whether `best` is right for the graph that has only the steps from `first` on: each entry can be
+// had by taking its step, and no step does better.
+spec fn Dag.is_best(self, is_open: [Bool], costs: [Cost], best: [Onward?], first: Int) -> Bool {
+  best.size == @place_count
+    and is_open.size == @links.size
+    and costs.size == @links.size
+    and 0 <= first
+    and (best[@finish] is some(end) and end.step is none and identical(end.cost, 0.0))
+    and (every place in 0..best.size {
+      if best[place] is some(onward) {
+        place <= @finish
+          and not onward.cost.is_nan()
+          and if onward.step is some(step) {
+            first <= step < @links.size
+              and is_open[step]
+              and @links[step].from == place
+              and best[@links[step].to] is some(rest)
+              and identical(onward.cost, costs[step] + rest.cost)
+          } else {
+            place == @finish
+          }
+      }
+    })
+    and every step in first..@links.size {
+      if is_open[step] and best[@links[step].to] is some(rest) {
+        best[@links[step].from] is some(onward) and onward.cost <= costs[step] + rest.cost
+      }
+    }
+}
+
+// The steps that `best` says to take from a place.
+spec fn Dag.followed(self, best: [Onward?], place: Int) -> [Size] {
+  decreases @place_count - place
+
+  onward = best.get(place) else return []
+  step = onward?.step else return []
+  link = @links.get(step) else return []
+  if place < link.to < @place_count { [step] + @followed(best, link.to) } else { [] }
+}
+
+proof fn following_is_a_path(
+  graph: Dag,
+  is_open: [Bool],
+  costs: [Cost],
+  best: [Onward?],
+  place: Int,
+) {
+  require graph.is_best(is_open, costs, best, 0), 0 <= place < best.size, best[place] is not none
+  decreases graph.place_count - place
+
+  claim graph.leads_to_finish(place, graph.followed(best, place))
+  claim every step in graph.followed(best, place) { is_open[step] }
+  claim best[place] is some(onward)
+    and identical(onward.cost, sum_along(costs, graph.followed(best, place)))
+
+  if best[place]?.step is some(step) {
+    following_is_a_path(graph, is_open, costs, best, graph.links[step].to)
+  }
+}
+
+proof fn no_path_is_cheaper(
+  graph: Dag,
+  is_open: [Bool],
+  costs: [Cost],
+  best: [Onward?],
+  place: Int,
+  path: [Size],
+) {
+  require graph.is_best(is_open, costs, best, 0), graph.leads_to_finish(place, path)
+  require every step in path { is_open[step] }
+  decreases path.size
+
+  claim best[place] is some(onward) and onward.cost <= sum_along(costs, path)
+
+  if path.size > 0 {
+    next = graph.links[path[0]].to
+    no_path_is_cheaper(graph, is_open, costs, best, next, path[1..])
+    if best[next] is some(rest) {
+      rounding_keeps_order(costs[path[0]], rest.cost, sum_along(costs, path[1..]))
+    }
+  }
+}
+
+proof fn rounding_keeps_order(cost: Cost, low: F64, high: F64) {
+  require low <= high
+
+  claim cost + low <= cost + high
+}
