@@ -53,6 +53,10 @@ pub type Network {
     }
 
 pub fn Network.new(start: Str, finish: Str, steps: [Step]) -> Network fails NetworkError {
+  claim if succeeds {
+    result.start == start and result.finish == finish and is_permutation(result.steps, steps)
+  }
+
   var names = Set<Text>()
   for step in steps {
     if names.has(step.name) { fail :duplicate_step(step.name) }
@@ -73,16 +77,53 @@ pub fn Network.new(start: Str, finish: Str, steps: [Step]) -> Network fails Netw
   Network { steps: sorted, start, finish, dag, step_numbers, places }
 }
 
+pub spec fn Network.has_step(self, name: Text) -> Bool { @step_numbers.has(name) }
+
+pub spec fn Network.number(self, name: Text) -> Size { @step_numbers.get(name) else 0 }
+
+pub spec fn Network.numbered(self, names: [Text]) -> [Size] { names.map(name => @number(name)) }
+
+// Whether the named steps lead from the start to the finish, going by the user's own descriptions
+// of them, and not by the Dag.
+pub spec fn Network.is_path(self, names: [Text]) -> Bool {
+  names.size > 0
+    and (every name in names { @has_step(name) })
+    and @steps[@number(names[0])].from == @start
+    and @steps[@number(names[names.size - 1])].to == @finish
+    and every i in 1..names.size {
+      @steps[@number(names[i - 1])].to == @steps[@number(names[i])].from
+    }
+}
+
+pub proof fn names_and_numbers_agree(network: Network, names: [Text]) {
+  require every name in names { network.has_step(name) }
+
+  claim network.is_path(names)
+    == network.dag.leads_to_finish(network.dag.start, network.numbered(names))
+}
+
 // Returns the numbers of any steps, whether or not they make a path.
 pub fn Network.numbers_of(self, names: [Text]) -> List<Size> fails PathError {
+  claim succeeds == every name in names { @has_step(name) }
+  claim if succeeds { result == @numbered(names) }
+
   names.map(name => @step_numbers.get(name) else fail PathError.unknown_step(name))
 }
 
 // Returns the numbers of steps that have to lead from the start to the finish.
 pub fn Network.path_of(self, names: [Text]) -> List<Size> fails PathError {
+  claim succeeds == @is_path(names)
+  claim if succeeds { result == @numbered(names) }
+
   path = @numbers_of(names)
+  proof names_and_numbers_agree(self, names)
+
   var place = @dag.start
-  for step in path {
+  for at, step in path {
+    invariant place == if at == 0 { @dag.start } else { @dag.links[path[at - 1]].to }
+    invariant at == 0 or @dag.links[path[0]].from == @dag.start
+    invariant every i in 1..at { @dag.links[path[i - 1]].to == @dag.links[path[i]].from }
+
     if @dag.links[step].from != place { fail :disconnected(@steps[step].name) }
     place = @dag.links[step].to
   }
@@ -93,6 +134,9 @@ pub fn Network.path_of(self, names: [Text]) -> List<Size> fails PathError {
 
 pub fn Network.names_of(self, numbers: [Size]) -> List<Text> {
   require every number in numbers { number < @steps.size }
+
+  claim every name in result { @has_step(name) }
+  claim @numbered(result) == numbers
 
   numbers.map(number => @steps[number].name)
 }
