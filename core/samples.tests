@@ -38,3 +38,20 @@ fn paths_from(graph: Dag, is_open: [Bool], place: Size) -> List<List<Size>> {
 
   paths
 }
+
+// How many of the paths are linearly independent, by elimination in whole numbers.
+pub fn rank(step_count: Size, paths: [List<Size>]) -> Int {
+  var rows = paths.map(path => List.filled_by(step_count, step => Int(path.has(step)))), count = 0
+  while rows.pop() is some(row) {
+    pivot = row.find_where(x => x != 0) else continue
+    count += 1
+    for edit other in rows {
+      mixed = List.filled_by(step_count, i => other[i] * row[pivot] - row[i] * other[pivot])
+      var divisor = 0
+      for x in mixed { divisor = divisor.gcd(x) }
+      other = mixed.map(x => if x == 0 { 0 } else { x / divisor })
+    }
+  }
+
+  count
+}

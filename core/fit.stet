@@ -1,0 +1,83 @@
+// Fits a cost to each step by least squares, one trip at a time.
+//
+// A trip is an equation: its steps' costs add up to its total. Givens rotations fold it into a
+// triangle of at most one equation for each step, which has the same least-squares solutions as all
+// the trips so far. So neither time nor memory grows with the number of trips.
+import math
+import ./dag { Cost }
+import ./vector
+
+// Rounding leaves weights of about 1e-16 where there should be none, and that grows with the square
+// root of the number of trips. A weight that comes from a new kind of path is far above this.
+const negligible_weight = 1e-7
+
+// Says that `weights` times the steps' costs is `total`. It settles the cost of the step `pivot`,
+// which has no weight in any later equation.
+type Equation { pivot: Size, weights: List<F64>, total: F64 }
+
+// Many lists of costs fit equally well, and agree on each path that the trips span. `costs` is the
+// quickest of them to find, which has 0 for each step that isn't a pivot.
+pub type Fit { equations: List<Equation>, pub readonly costs: List<Cost> }
+
+pub fn Fit.new(step_count: Size) -> Fit {
+  claim result.costs.size == step_count
+
+  Fit { equations: [], costs: List.filled(step_count, 0.0) }
+}
+
+pub fn Fit.add(edit self, path: [Size], total: F64) {
+  claim @costs.size == old @costs.size
+
+  var weights = vector.indicator(@costs.size, path), rest = total
+  for edit equation in @equations { equation.absorb(edit weights, edit rest) }
+
+  // If no weight is left, the trip's path is a mix of earlier ones, and `rest` is just its noise.
+  if weights.find_max_by(weight => weight.abs()) is some(pivot)
+      and weights[pivot].abs() > negligible_weight {
+    @equations.push(Equation { pivot, weights, total: rest })
+  }
+
+  @costs = solve(@equations, @costs.size)
+}
+
+// How much the trips say about a path's total, as the number of trips along that very path that
+// would say as much. It's 0 if they leave the total open.
+pub fn Fit.evidence(self, path: [Size]) -> F64 {
+  // Write the path as a mix of the equations. Their totals have independent errors, each as large
+  // as one trip's, so the variance of the mix is the sum of the squares of their shares.
+  var weights = vector.indicator(@costs.size, path), variance = 0.0
+  for equation in @equations {
+    share = weights[equation.pivot] / equation.weights[equation.pivot]
+    if share == 0.0 { continue }
+    vector.add_multiple(edit weights, -share, equation.weights)
+    variance += share * share
+  }
+
+  // The margin is wider than in `add`, so that a path which was reported always counts as spanned.
+  is_spanned = weights.all(weight => weight.abs() <= 10.0 * negligible_weight)
+  if is_spanned { 1.0 / variance } else { 0.0 }
+}
+
+// Rotates this equation with a trip's, so that the trip is left with no weight on the pivot.
+fn Equation.absorb(edit self, edit weights: [F64], edit total: F64) {
+  if weights[@pivot] == 0.0 { return }
+
+  length = @weights[@pivot].hypot(weights[@pivot])
+  cos = @weights[@pivot] / length
+  sin = weights[@pivot] / length
+  vector.rotate(edit @weights, edit weights, cos, sin)
+  (@total, total) = (cos * @total + sin * total, cos * total - sin * @total)
+  weights[@pivot] = 0.0
+}
+
+fn solve(equations: [Equation], step_count: Size) -> List<Cost> {
+  claim result.size == step_count
+
+  var costs = List.filled(step_count, 0.0)
+  for equation in reverse equations {
+    unexplained = equation.total - math.dot(equation.weights, costs)
+    costs[equation.pivot] = unexplained / equation.weights[equation.pivot]
+  }
+
+  costs.map(cost => Cost(cost))
+}

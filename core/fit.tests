@@ -1,0 +1,106 @@
+import random
+import ./dag { total_cost }
+import ./samples { open_paths, random_dag, rank }
+
+data Trip { path: List<Size>, total: F64 }
+
+fn fitted(step_count: Size, trips: [Trip]) -> Fit {
+  var fit = Fit.new(step_count)
+  for trip in trips { fit.add(trip.path, trip.total) }
+  fit
+}
+
+// The sum of squared errors is least exactly when, for each step, the errors of the trips that took
+// it cancel out.
+fn is_least_squares(costs: [Cost], trips: [Trip], tolerance: F64) -> Bool {
+  var errors = List.filled(costs.size, 0.0)
+  for trip in trips {
+    error = total_cost(costs, trip.path) - trip.total
+    for step in trip.path { errors[step] += error }
+  }
+
+  errors.all(error => error.abs() <= tolerance)
+}
+
+fn random_trips(edit rng: random.Rng, paths: [List<Size>]) -> List<Trip> {
+  var trips = List<Trip>()
+  for _ in 0..rng.below(12) {
+    if rng.choice(paths) is some(path) { trips.push(Trip { path, total: 100.0 * rng.normal() }) }
+  }
+
+  trips
+}
+
+test "a path's estimate is the mean of its totals" {
+  fit = fitted(2, [10.0, 20.0, 60.0].map(total => Trip { path: [0, 1], total }))
+  expect total_cost(fit.costs, [0, 1]).is_near(30.0, 1e-12)
+  expect fit.evidence([0, 1]).is_near(3.0, 1e-12)
+}
+
+test "three paths through two stages give away the fourth" {
+  var fit = Fit.new(4)
+  fit.add([0, 2], 11.0)
+  fit.add([0, 3], 21.0)
+  expect fit.evidence([1, 3]) == 0.0
+
+  fit.add([1, 2], 12.0)
+  expect total_cost(fit.costs, [1, 3]).is_near(22.0, 1e-12)
+  expect fit.evidence([1, 3]).is_near(1.0 / 3.0, 1e-12)  // It has the noise of all three trips.
+}
+
+test "the fit is least squares, and has evidence on just the paths that are spanned" (seed: u32) {
+  var rng = random.new(seed)
+  graph = random_dag(edit rng)
+  size = graph.links.size
+  paths = open_paths(graph, List.filled(size, true))
+  trips = random_trips(edit rng, paths)
+  fit = fitted(size, trips)
+  expect is_least_squares(fit.costs, trips, 1e-9)
+
+  taken = trips.map(trip => trip.path)
+  for path in paths {
+    expect (fit.evidence(path) > 0.0) == (rank(size, taken + [path]) == rank(size, taken))
+    expect fit.evidence(path) >= F64(taken.count(other => other == path)) - 1e-9
+  }
+}
+
+test "one trip isn't drowned by many on another path" {
+  var fit = Fit.new(4), rng = random.new(1)
+  fit.add([1, 3], 5.0)
+  for _ in 0..100_000 { fit.add([rng.below(2), 2], 1000.0 + rng.normal()) }
+  expect fit.equations.size == 3
+  expect total_cost(fit.costs, [1, 3]).is_near(5.0, 1e-8)
+}
+
+// A path through stages of two steps each, which takes the second step in the given stages.
+fn turning_at(stage_count: Size, turns: [Int]) -> List<Size> {
+  List.filled_by(stage_count, stage => 2 * stage + Int(turns.has(stage)))
+}
+
+// With a sliding pattern of turns, each path is nearly a mix of the others: the exact solution
+// multiplies the noise by about 1.47 for each stage.
+test "the fit recovers from a history that's close to singular" {
+  set_time_limit(120s)
+  stage_count = each(30, 60, 120)
+  direction = each(-1, 1)
+  is_reversed = each(false, true)
+  var rng = random.new(1), paths: List<List<Size>> = [turning_at(stage_count, [])]
+  for at in 0..stage_count {
+    paths.push(turning_at(stage_count, [at, at + direction, at + 3 * direction]))
+  }
+
+  if is_reversed { paths.reverse() }
+  for at in 0..stage_count { paths.push(turning_at(stage_count, [at])) }
+
+  trips = paths.map(path => Trip { path, total: 100.0 + rng.normal() })
+  patterned = trips[..stage_count + 1]
+  early = fitted(2 * stage_count, patterned)
+  for trip in patterned {
+    expect early.evidence(trip.path) >= 1.0 - 1e-6
+    expect total_cost(early.costs, trip.path).is_near(100.0, 4.0)
+  }
+
+  fit = fitted(2 * stage_count, trips)
+  expect fit.equations.size == stage_count + 1
+  expect is_least_squares(fit.costs, trips, 1e-5)
+}
