@@ -1,0 +1,74 @@
+// Picks the exploring set: a few open paths such that every open path is a mix of them.
+//
+// Any basis would fix every total, but a poor one needs large shares, which multiply the noise. So
+// this finds what Awerbuch and Kleinberg call a barycentric spanner, in which no share is above 2.
+//
+// It starts from a basis with one slot for each step, and swaps paths into the slots. A path's
+// share of a slot is a sum over the path's steps, so a search for the cheapest path finds the one
+// with the largest share, without listing the paths.
+import ./dag { Cost, Dag, total_cost }
+import ./vector
+
+// Each swap for a larger share than this at least doubles the volume that the paths enclose, so
+// there can't be many.
+const max_share = 2.0
+
+// Slots are first filled in the Dag's order. By then either no path has a share in a slot, or two
+// paths that part at its step have shares that differ by 1. This is midway between 0 and 1/2.
+const min_share = 0.25
+
+// `shares` has what each step adds to a path's share of this slot.
+type Slot { path: List<Size>?, shares: List<F64> }
+
+pub fn spanning_paths(graph: Dag, is_open: [Bool]) -> List<List<Size>> {
+  require is_open.size == graph.links.size
+
+  size = graph.links.size
+  var slots =
+    List.filled_by(size, step => Slot { path: none, shares: vector.indicator(size, [step]) })
+  var at = 0
+  while at < slots.size {
+    if improve(graph, is_open, edit slots, at, min_share) { at += 1 } else { _ = slots.remove(at) }
+  }
+
+  var is_settled = false
+  while not is_settled {
+    is_settled = true
+    for slot in 0..slots.size {
+      if improve(graph, is_open, edit slots, slot, max_share) { is_settled = false }
+    }
+  }
+
+  slots.filter_map(slot => slot.path)
+}
+
+// Swaps in the open path with the largest share of a slot, if that's above the threshold.
+fn improve(graph: Dag, is_open: [Bool], edit slots: [Slot], at: Size, threshold: F64) -> Bool {
+  require is_open.size == graph.links.size, at < slots.size
+
+  path = extreme_path(graph, is_open, slots[at].shares) else return false
+  share = slots[at].share_of(path)
+  if share.abs() <= threshold { return false }
+
+  // The new path has to have a share of 1 in its own slot, and 0 in the others.
+  shares = slots[at].shares.map(x => x / share)
+  for edit slot in slots {
+    other_share = slot.share_of(path)
+    if other_share != 0.0 { vector.add_multiple(edit slot.shares, -other_share, shares) }
+  }
+
+  slots[at] = Slot { path, shares }
+  true
+}
+
+fn Slot.share_of(self, path: [Size]) -> F64 { path.sum(step => @shares[step]) }
+
+// Returns the open path whose sum is farthest from 0, in either direction.
+fn extreme_path(graph: Dag, is_open: [Bool], values: [F64]) -> List<Size>? {
+  require is_open.size == graph.links.size
+
+  costs = values.map(x => Cost(x))
+  lowest = try graph.cheapest_path(is_open, costs)
+  highest = try graph.cheapest_path(is_open, values.map(x => Cost(-x)))
+  if total_cost(costs, highest) > -total_cost(costs, lowest) { highest } else { lowest }
+}
