@@ -23,18 +23,28 @@ type Slot { path: List<Size>?, shares: List<F64> }
 pub fn spanning_paths(graph: Dag, is_open: [Bool]) -> List<List<Size>> {
   require is_open.size == graph.links.size
 
+  claim result.size <= graph.links.size
+  claim every path in result { graph.is_open_path(is_open, path) }
+
   size = graph.links.size
   var slots =
     List.filled_by(size, step => Slot { path: none, shares: vector.indicator(size, [step]) })
   var at = 0
   while at < slots.size {
+    invariant slots.size <= size and are_open(graph, is_open, slots)
+    decreases slots.size - at
+
     if improve(graph, is_open, edit slots, at, min_share) { at += 1 } else { _ = slots.remove(at) }
   }
 
   var is_settled = false
   while not is_settled {
+    invariant slots.size <= size and are_open(graph, is_open, slots)
+
     is_settled = true
     for slot in 0..slots.size {
+      invariant slots.size <= size and are_open(graph, is_open, slots)
+
       if improve(graph, is_open, edit slots, slot, max_share) { is_settled = false }
     }
   }
@@ -45,6 +55,9 @@ pub fn spanning_paths(graph: Dag, is_open: [Bool]) -> List<List<Size>> {
 // Swaps in the open path with the largest share of a slot, if that's above the threshold.
 fn improve(graph: Dag, is_open: [Bool], edit slots: [Slot], at: Size, threshold: F64) -> Bool {
   require is_open.size == graph.links.size, at < slots.size
+
+  claim slots.size == old slots.size
+  claim if are_open(graph, is_open, old slots) { are_open(graph, is_open, slots) }
 
   path = extreme_path(graph, is_open, slots[at].shares) else return false
   share = slots[at].share_of(path)
@@ -67,8 +80,16 @@ fn Slot.share_of(self, path: [Size]) -> F64 { path.sum(step => @shares[step]) }
 fn extreme_path(graph: Dag, is_open: [Bool], values: [F64]) -> List<Size>? {
   require is_open.size == graph.links.size
 
+  claim if result is some(path) { graph.is_open_path(is_open, path) }
+
   costs = values.map(x => Cost(x))
   lowest = try graph.cheapest_path(is_open, costs)
   highest = try graph.cheapest_path(is_open, values.map(x => Cost(-x)))
   if total_cost(costs, highest) > -total_cost(costs, lowest) { highest } else { lowest }
+}
+
+spec fn are_open(graph: Dag, is_open: [Bool], slots: [Slot]) -> Bool {
+  every slot in slots {
+    if slot.path is some(path) { graph.is_open_path(is_open, path) }
+  }
 }
