@@ -1,0 +1,99 @@
+// Two gateways, then two backends, and a cache that skips both.
+fn shop(options: Options = Options {}) -> Learner {
+  steps = [
+    Step { name: "north", from: "client", to: "hub" },
+    Step { name: "south", from: "client", to: "hub" },
+    Step { name: "old", from: "hub", to: "done" },
+    Step { name: "new", from: "hub", to: "done" },
+    Step { name: "cache", from: "client", to: "done" },
+  ]
+  Learner.new("client", "done", steps, options)
+}
+
+table delay(step: Str) -> F64 {
+  "north" => 10.0
+  "south" => 4.0
+  "old"   => 30.0
+  "new"   => 20.0
+  else    => 25.0
+}
+
+fn total_delay(path: [Text]) -> F64 { path.sum(step => delay(step)) }
+
+fn Learner.suggest(edit self) -> Suggestion { @next_path() else panic("some path is open") }
+
+// Makes trips until one doesn't explore, and returns how many did.
+fn Learner.explore(edit self) -> Int {
+  var count = 0
+  loop {
+    next = @suggest()
+    if not next.is_exploring { return count }
+    @report(next.path, total_delay(next.path))
+    count += 1
+  }
+}
+
+test "it explores four of the five paths, and then takes the cheapest" {
+  var learner = shop()
+  expect learner.exploring_set().size == 4
+  expect learner.explore() == 4
+  expect learner.suggest() == Suggestion { path: ["south", "new"], is_exploring: false }
+}
+
+test "the best path can be one that no trip has taken" {
+  var learner = shop()
+  learner.report(["north", "old"], 40.0)
+  learner.report(["north", "new"], 30.0)
+  expect learner.estimate(["south", "new"]) is none
+
+  learner.report(["south", "old"], 34.0)
+  expect learner.estimate(["south", "new"]) is some(estimate)
+    and estimate.total.is_near(24.0, 1e-9)
+    and estimate.evidence.is_near(1.0 / 3.0, 1e-9)
+}
+
+test "trips that weren't suggested save exploring" {
+  var learner = shop()
+  for gateway in ["north", "south"] {
+    for backend in ["old", "new"] {
+      learner.report([gateway, backend], delay(gateway) + delay(backend))
+    }
+  }
+
+  expect learner.explore() == 1
+}
+
+test "min_trips has each path of the exploring set tried that often" {
+  var learner = shop(Options { min_trips: 5 })
+  expect learner.explore() == 20
+}
+
+test "trips that are under way together explore different paths, and may end in any order" {
+  var learner = shop(), under_way = List<List<Text>>()
+  for _ in 0..4 { under_way.push(learner.suggest().path) }
+  expect under_way == learner.exploring_set()
+
+  // The first trip's total is lost, so its path is suggested again.
+  for path in reverse under_way[1..] { learner.report(path, total_delay(path)) }
+  expect learner.suggest() == Suggestion { path: under_way[0], is_exploring: true }
+  expect learner.explore() == 1
+}
+
+test "a bad report is refused, and changes nothing" {
+  var learner = shop()
+  total = each(F64.nan(), F64.infinity(), -F64.infinity(), 1.1e100, -1.1e100)
+  expect learner.report(["cache"], total) fails BadTotal { .. }
+  expect learner.report(["north"], 1.0) fails PathError.unfinished("hub")
+  expect learner.estimate(["north"]) fails :unfinished("hub")
+  expect learner.estimate(["cache"]) is none
+}
+
+expect "{BadTotal { total: F64.nan() }}" == "a total has to be from -1e+100 to 1e+100, and not NaN"
+
+test "totals may be negative, tiny or huge" {
+  var learner = shop()
+  scale = each(-1.0, 1e-200, max_total / 40.0, -max_total / 40.0)
+  for path in learner.exploring_set() { learner.report(path, scale * total_delay(path)) }
+  expected: List<Text> = if scale > 0.0 { ["south", "new"] } else { ["north", "old"] }
+  expect learner.suggest() == Suggestion { path: expected, is_exploring: false }
+}
