@@ -34,7 +34,7 @@ fn Learner.explore(edit self) -> Int {
 }
 
 test "it explores four of the five paths, and then takes the cheapest" {
-  var learner = shop()
+  var learner = shop(Options { keeps_exploring: false })
   expect learner.exploring_set().size == 4
   expect learner.explore() == 4
   expect learner.suggest() == Suggestion { path: ["south", "new"], is_exploring: false }
@@ -96,4 +96,33 @@ test "totals may be negative, tiny or huge" {
   for path in learner.exploring_set() { learner.report(path, scale * total_delay(path)) }
   expected: List<Text> = if scale > 0.0 { ["south", "new"] } else { ["north", "old"] }
   expect learner.suggest() == Suggestion { path: expected, is_exploring: false }
+}
+
+test "exploring goes on, evenly and ever more rarely" {
+  var learner = shop(), visits = Map<List<Text>, Int>()
+  _ = learner.explore()
+
+  // With the trip that ended `explore`, these make 50 rounds: 4 * (2 + 3 + … + 51) trips.
+  for _ in 1..5300 {
+    next = learner.suggest()
+    if next.is_exploring { visits.increment(next.path) }
+  }
+
+  expect visits == Map.of(learner.exploring_set(), path => (path, 50))
+}
+
+// The trip is 20 too slow, on a path that's best by 1 and isn't in the exploring set. After k
+// rounds the fit keeps about 60 / (k + 4) of that error, so it takes 57 rounds, or 6,700 trips.
+test "one unlucky trip hides the best path only if exploring stops" {
+  keeps_exploring = each(true, false)
+  var learner = shop(Options { keeps_exploring }), best = List<Text>()
+  learner.report(["south", "new"], 44.0)
+  for _ in 0..7200 {
+    next = learner.suggest()
+    learner.report(next.path, total_delay(next.path))
+    if not next.is_exploring { best = next.path }
+  }
+
+  expected: List<Text> = if keeps_exploring { ["south", "new"] } else { ["cache"] }
+  expect best == expected
 }
