@@ -53,7 +53,8 @@ pub fn Learner.new(start: Str, finish: Str, steps: [Step], options: Options = Op
   }
 }
 
-// Returns the path for the next trip. You needn't wait for one trip's total before you ask again.
+// Returns the path for the next trip, or none if every path has a closed step. You needn't wait for
+// one trip's total before you ask again.
 pub fn Learner.next_path(edit self) -> Suggestion? {
   if @explorer.next(@fit) is some(path) {
     return Suggestion { path: @network.names_of(path), is_exploring: true }
@@ -64,7 +65,7 @@ pub fn Learner.next_path(edit self) -> Suggestion? {
 }
 
 // Records a trip's total. It may have taken any path from the start to the finish, whether or not
-// that was suggested.
+// that was suggested, and even if one of its steps has been closed since.
 pub fn Learner.report(edit self, path: [Text], total: F64) fails PathError | BadTotal {
   steps = @network.path_of(path)
   if not total.abs() <= max_total { fail BadTotal { total } }
@@ -83,4 +84,18 @@ pub fn Learner.estimate(self, path: [Text]) -> Estimate? fails PathError {
 // The paths that exploration takes. Their totals fix the total of every open path.
 pub fn Learner.exploring_set(self) -> List<List<Text>> {
   @explorer.paths.map(path => @network.names_of(path))
+}
+
+// Keeps these steps out of suggestions. What was learned about them is kept. A change picks a new
+// exploring set, so close steps that go down together in one call.
+pub fn Learner.close(edit self, steps: [Text]) fails PathError { @set_open(steps, false) }
+
+pub fn Learner.reopen(edit self, steps: [Text]) fails PathError { @set_open(steps, true) }
+
+fn Learner.set_open(edit self, names: [Text], is_open: Bool) fails PathError {
+  steps = @network.numbers_of(names)
+  if steps.all(step => @is_open[step] == is_open) { return }
+
+  for step in steps { @is_open[step] = is_open }
+  @explorer.replace_paths(spanner.spanning_paths(@network.dag, @is_open))
 }

@@ -126,3 +126,53 @@ test "one unlucky trip hides the best path only if exploring stops" {
   expected: List<Text> = if keeps_exploring { ["south", "new"] } else { ["cache"] }
   expect best == expected
 }
+
+test "a closed step is avoided until it reopens, with nothing to learn again" {
+  var learner = shop(Options { keeps_exploring: false })
+  _ = learner.explore()
+  learner.close(["south", "cache"])
+  expect learner.exploring_set().sorted() == [["north", "new"], ["north", "old"]]
+  expect learner.suggest() == Suggestion { path: ["north", "new"], is_exploring: false }
+
+  learner.reopen(["south", "cache"])
+  expect learner.suggest() == Suggestion { path: ["south", "new"], is_exploring: false }
+}
+
+test "a step that was closed from the outset is explored when it opens" {
+  var learner = shop(Options { keeps_exploring: false })
+  learner.close(["south"])
+  expect learner.explore() == 3 and learner.suggest().path == ["cache"]
+
+  learner.reopen(["south"])
+  expect learner.explore() > 0 and learner.suggest().path == ["south", "new"]
+}
+
+test "there's no suggestion while every path is closed" {
+  var learner = shop()
+  learner.close(["old", "new", "cache"])
+  expect learner.next_path() is none and learner.exploring_set().is_empty()
+
+  learner.reopen(["cache"])
+  expect learner.suggest().path == ["cache"]
+}
+
+test "a trip counts even if its step closed while it was under way" {
+  var learner = shop()
+  learner.close(["cache"])
+  learner.report(["cache"], 25.0)
+  expect learner.estimate(["cache"]) == Estimate { total: 25.0, evidence: 1.0 }
+}
+
+test "closing an unknown step closes none of the others" {
+  var learner = shop()
+  expect learner.close(["cache", "cash"]) fails :unknown_step("cash")
+  expect learner.exploring_set().has(["cache"])
+}
+
+test "a health check that keeps reopening an open step doesn't restart exploration" {
+  var learner = shop()
+  for path in learner.exploring_set() {
+    learner.reopen(["cache"])
+    expect learner.suggest().path == path
+  }
+}

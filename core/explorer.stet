@@ -26,9 +26,17 @@ pub type Explorer {
 }
 
 pub fn Explorer.new(options: Options, take paths: List<List<Size>>) -> Explorer {
-  var unsure = Deque<Size>()
-  for at in 0..paths.size { unsure.push_back(at) }
-  Explorer { options, paths, unsure }
+  var explorer = Explorer { options, paths: [], unsure: Deque() }
+  explorer.replace_paths(paths)
+  explorer
+}
+
+// The count of revisits carries over, so that a step which often closes and reopens doesn't keep
+// exploring at its early rate.
+pub fn Explorer.replace_paths(edit self, take paths: List<List<Size>>) {
+  @unsure = Deque()
+  for at in 0..paths.size { @unsure.push_back(at) }
+  @paths = paths
 }
 
 // Returns the path to explore now, or none if this trip should take the best one.
