@@ -8,6 +8,7 @@ pub module
 import ./core/dag
 import ./core/explorer { Explorer }
 import ./core/fit { Fit }
+import ./core/groups { Groups }
 import ./core/network { Network }
 import ./core/spanner
 
@@ -37,7 +38,13 @@ pub data Suggestion { path: List<Text>, is_exploring: Bool }
 // the standard error of `total` is that of one trip, divided by the square root of `evidence`.
 pub data Estimate { total: F64, evidence: F64 }
 
-pub type Learner { network: Network, is_open: List<Bool>, explorer: Explorer, fit: Fit }
+pub type Learner {
+  network: Network,
+  is_open: List<Bool>,
+  explorer: Explorer,
+  fit: Fit,
+  groups: Groups,
+}
 
 // Steps may come in any order. One that's on no path from `start` to `finish` is never suggested.
 pub fn Learner.new(start: Str, finish: Str, steps: [Step], options: Options = Options {}) -> Learner
@@ -48,6 +55,7 @@ pub fn Learner.new(start: Str, finish: Str, steps: [Step], options: Options = Op
   Learner {
     explorer: Explorer.new(options, paths),
     fit: Fit.new(is_open.size),
+    groups: Groups.new(is_open.size),
     is_open,
     network: net,
   }
@@ -70,6 +78,7 @@ pub fn Learner.report(edit self, path: [Text], total: F64) fails PathError | Bad
   steps = @network.path_of(path)
   if not total.abs() <= max_total { fail BadTotal { total } }
   @fit.add(steps, total)
+  @groups.split_by(steps)
 }
 
 // Returns what a path is expected to cost, even if no trip has taken it, or none if the totals so
@@ -79,6 +88,12 @@ pub fn Learner.estimate(self, path: [Text]) -> Estimate? fails PathError {
   evidence = @fit.evidence(steps)
   if evidence == 0.0 { return none }
   Estimate { total: dag.total_cost(@fit.costs, steps), evidence }
+}
+
+// Lists the steps that the totals can't tell apart, in groups that have been on exactly the same
+// trips. Steps that no trip has taken make one such group.
+pub fn Learner.inseparable_steps(self) -> List<List<Text>> {
+  @groups.list().map(group => @network.names_of(group))
 }
 
 // The paths that exploration takes. Their totals fix the total of every open path.

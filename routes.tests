@@ -176,3 +176,17 @@ test "a health check that keeps reopening an open step doesn't restart explorati
     expect learner.suggest().path == path
   }
 }
+
+test "steps are inseparable until a trip takes one without the other" {
+  var learner = shop()
+  expect learner.inseparable_steps() == [["north", "south", "cache", "old", "new"]]
+
+  learner.report(["north", "old"], 40.0)
+  expect learner.inseparable_steps() == [["north", "old"], ["south", "cache", "new"]]
+
+  learner.report(["south", "new"], 24.0)
+  expect learner.inseparable_steps() == [["north", "old"], ["south", "new"]]
+
+  learner.report(["south", "old"], 34.0)
+  expect learner.inseparable_steps().is_empty()
+}
