@@ -38,6 +38,12 @@ pub data Suggestion { path: List<Text>, is_exploring: Bool }
 // the standard error of `total` is that of one trip, divided by the square root of `evidence`.
 pub data Estimate { total: F64, evidence: F64 }
 
+// A step's fitted cost. `is_determined` says whether the totals allow only that one, which is rare:
+// adding 5 to every step into a place and taking 5 from every step out of it changes no total.
+// Otherwise, rely only on sums along paths, and on differences between ways from one place to
+// another.
+pub data StepCost { step: Text, cost: F64, is_determined: Bool }
+
 pub type Learner {
   network: Network,
   is_open: List<Bool>,
@@ -88,6 +94,19 @@ pub fn Learner.estimate(self, path: [Text]) -> Estimate? fails PathError {
   evidence = @fit.evidence(steps)
   if evidence == 0.0 { return none }
   Estimate { total: dag.total_cost(@fit.costs, steps), evidence }
+}
+
+// Returns the least-squares cost of each step that some trip has taken. Where many fits are equally
+// good, it's the one whose costs have the least sum of squares.
+pub fn Learner.step_costs(self) -> List<StepCost> {
+  var costs = List<StepCost>()
+  for number, cost in @fit.smallest_costs() {
+    if not @fit.has_seen(number) { continue }
+    step = @network.steps[number].name
+    costs.push(StepCost { step, cost, is_determined: @fit.evidence([number]) > 0.0 })
+  }
+
+  costs
 }
 
 // Lists the steps that the totals can't tell apart, in groups that have been on exactly the same

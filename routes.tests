@@ -190,3 +190,29 @@ test "steps are inseparable until a trip takes one without the other" {
   learner.report(["south", "old"], 34.0)
   expect learner.inseparable_steps().is_empty()
 }
+
+fn Learner.shown_costs(self) -> List<Text> {
+  @step_costs()
+    .map(each => "{each.step} {if each.is_determined { "=" } else { "~" }} {each.cost.to_fixed(6)}")
+}
+
+test "inseparable steps share their cost evenly, and one that's untried has none" {
+  var learner = shop()
+  expect learner.step_costs().is_empty()
+
+  learner.report(["north", "old"], 40.0)
+  learner.report(["cache"], 25.0)
+  expect learner.shown_costs() == ["north ~ 20.000000", "cache = 25.000000", "old ~ 20.000000"]
+}
+
+test "step costs have the true differences within a stage, but not the true level" {
+  var learner = shop()
+  _ = learner.explore()
+  expect learner.shown_costs() == [
+    "north ~ 19.000000",
+    "south ~ 13.000000",
+    "cache = 25.000000",
+    "old ~ 21.000000",
+    "new ~ 11.000000",
+  ]
+}

@@ -40,8 +40,8 @@ pub fn Fit.add(edit self, path: [Size], total: F64) {
   @costs = solve(@equations, @costs.size)
 }
 
-// How much the trips say about a path's total, as the number of trips along that very path that
-// would say as much. It's 0 if they leave the total open.
+// How much the trips say about the total of some steps, as the number of trips over just those
+// steps that would say as much. It's 0 if they leave the total open.
 pub fn Fit.evidence(self, path: [Size]) -> F64 {
   // Write the path as a mix of the equations. Their totals have independent errors, each as large
   // as one trip's, so the variance of the mix is the sum of the squares of their shares.
@@ -56,6 +56,26 @@ pub fn Fit.evidence(self, path: [Size]) -> F64 {
   // The margin is wider than in `add`, so that a path which was reported always counts as spanned.
   is_spanned = weights.all(weight => weight.abs() <= 10.0 * negligible_weight)
   if is_spanned { 1.0 / variance } else { 0.0 }
+}
+
+// Whether any trip has taken this step. Rotations leave the weights of other steps at exactly 0.
+pub fn Fit.has_seen(self, step: Size) -> Bool {
+  @equations.any(equation => equation.weights[step] != 0.0)
+}
+
+// Of all the costs that fit best, those with the least sum of squares, as a pseudoinverse gives.
+// They favor no step over one that it can't be told from, which makes them the ones to show people.
+pub fn Fit.smallest_costs(self) -> List<F64> {
+  // Project `costs` onto the span of the equations, by way of an orthonormal basis for that.
+  var basis = List<List<F64>>(), projected = List.filled(@costs.size, 0.0)
+  costs = @costs.map(cost => F64(cost))
+  for equation in @equations {
+    direction = vector.orthonormal_to(basis, equation.weights)
+    vector.add_multiple(edit projected, math.dot(direction, costs), direction)
+    basis.push(direction)
+  }
+
+  projected
 }
 
 // Rotates this equation with a trip's, so that the trip is left with no weight on the pivot.

@@ -104,3 +104,35 @@ test "the fit recovers from a history that's close to singular" {
   expect fit.equations.size == stage_count + 1
   expect is_least_squares(fit.costs, trips, 1e-5)
 }
+
+// Gradient descent from 0 never leaves the span of the trips, so it ends at the smallest best fit.
+fn descended(step_count: Size, trips: [Trip]) -> List<F64> {
+  var costs = List.filled(step_count, 0.0)
+  rate = 1.0 / F64(1 + trips.sum(trip => trip.path.size))
+  loop {
+    errors = trips.map(trip => trip.path.sum(step => costs[step]) - trip.total)
+    var slopes = List.filled(step_count, 0.0)
+    for at, trip in trips {
+      for step in trip.path { slopes[step] += errors[at] }
+    }
+
+    if slopes.all(slope => slope.abs() < 1e-9) { return costs }
+    for step, slope in slopes { costs[step] -= rate * slope }
+  }
+}
+
+test "the smallest costs are those that gradient descent finds" (seed: u32) {
+  var rng = random.new(seed)
+  graph = random_dag(edit rng)
+  size = graph.links.size
+  trips = random_trips(edit rng, open_paths(graph, List.filled(size, true)))
+  fit = fitted(size, trips)
+  expected = descended(size, trips)
+
+  taken = trips.map(trip => trip.path)
+  for step, cost in fit.smallest_costs() {
+    expect cost.is_near(expected[step], 1e-6)
+    expect fit.has_seen(step) == taken.any(path => path.has(step))
+    expect (fit.evidence([step]) > 0.0) == (rank(size, taken + [[step]]) == rank(size, taken))
+  }
+}
