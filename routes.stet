@@ -51,10 +51,23 @@ pub type Learner {
   fit: Fit,
   groups: Groups,
 }
+  claim @is_open.size == @network.steps.size
+  claim @groups.step_count() == @network.steps.size
+  claim @explorer.paths.size <= @network.steps.size
+  claim every path in @explorer.paths { @network.dag.is_open_path(@is_open, path) }
+  claim every method { identical(@network, old @network) }
+  claim every pub method except [close, reopen] { @is_open == old @is_open }
 
 // Steps may come in any order. One that's on no path from `start` to `finish` is never suggested.
 pub fn Learner.new(start: Str, finish: Str, steps: [Step], options: Options = Options {}) -> Learner
     fails NetworkError {
+  claim if succeeds {
+    result.network.start == start
+      and result.network.finish == finish
+      and is_permutation(result.network.steps, steps)
+      and every name: Text { result.can_take(name) == result.network.has_step(name) }
+  }
+
   net = Network.new(start, finish, steps)
   is_open = List.filled(net.steps.size, true)
   paths = spanner.spanning_paths(net.dag, is_open)
@@ -70,18 +83,50 @@ pub fn Learner.new(start: Str, finish: Str, steps: [Step], options: Options = Op
 // Returns the path for the next trip, or none if every path has a closed step. You needn't wait for
 // one trip's total before you ask again.
 pub fn Learner.next_path(edit self) -> Suggestion? {
-  if @explorer.next(@fit) is some(path) {
-    return Suggestion { path: @network.names_of(path), is_exploring: true }
+  claim if result is some(next) { @is_open_path(next.path) }
+  claim every other: List<Text> {
+    if @is_open_path(other) {
+      result is some(next)
+        and (next.is_exploring or @estimated_total(next.path) <= @estimated_total(other))
+    }
   }
 
-  best = try @network.dag.cheapest_path(@is_open, @fit.costs)
-  Suggestion { path: @network.names_of(best), is_exploring: false }
+  // Asking changes no estimate.
+  claim identical(@fit, old @fit)
+
+  if @explorer.next(@fit) is some(path) {
+    return Suggestion { path: @names_of_open(path), is_exploring: true }
+  }
+
+  best = @network.dag.cheapest_path(@is_open, @fit.costs)
+  prove every other: List<Text> {
+    if @is_open_path(other) {
+      @network.dag.is_open_path(@is_open, @network.numbered(other))
+    }
+  } by {
+    network.names_and_numbers_agree(@network, other)
+  }
+
+  Suggestion { path: @names_of_open(try best), is_exploring: false }
 }
 
 // Records a trip's total. It may have taken any path from the start to the finish, whether or not
 // that was suggested, and even if one of its steps has been closed since.
 pub fn Learner.report(edit self, path: [Text], total: F64) fails PathError | BadTotal {
+  claim succeeds == (@network.is_path(path) and total.abs() <= max_total)
+  claim if fails { identical(self, old self) }
+  claim if succeeds {
+    every a, first in @network.steps {
+      every b, second in @network.steps {
+        @groups.are_together(a, b)
+          == ((old @groups).are_together(a, b) and path.has(first.name) == path.has(second.name))
+      }
+    }
+  }
+
   steps = @network.path_of(path)
+  prove every number, step in @network.steps { steps.has(number) == path.has(step.name) }
+
   if not total.abs() <= max_total { fail BadTotal { total } }
   @fit.add(steps, total)
   @groups.split_by(steps)
@@ -90,6 +135,11 @@ pub fn Learner.report(edit self, path: [Text], total: F64) fails PathError | Bad
 // Returns what a path is expected to cost, even if no trip has taken it, or none if the totals so
 // far leave that open.
 pub fn Learner.estimate(self, path: [Text]) -> Estimate? fails PathError {
+  claim succeeds == @network.is_path(path)
+  claim if succeeds and result is some(estimate) {
+    identical(estimate.total, @estimated_total(path))
+  }
+
   steps = @network.path_of(path)
   evidence = @fit.evidence(steps)
   if evidence == 0.0 { return none }
@@ -117,19 +167,85 @@ pub fn Learner.inseparable_steps(self) -> List<List<Text>> {
 
 // The paths that exploration takes. Their totals fix the total of every open path.
 pub fn Learner.exploring_set(self) -> List<List<Text>> {
-  @explorer.paths.map(path => @network.names_of(path))
+  claim result.size <= @network.steps.size
+  claim every path in result { @is_open_path(path) }
+
+  @explorer.paths.map(path => @names_of_open(path))
 }
 
 // Keeps these steps out of suggestions. What was learned about them is kept. A change picks a new
 // exploring set, so close steps that go down together in one call.
-pub fn Learner.close(edit self, steps: [Text]) fails PathError { @set_open(steps, false) }
+pub fn Learner.close(edit self, steps: [Text]) fails PathError {
+  claim succeeds == every name in steps { @network.has_step(name) }
+  claim if fails { identical(self, old self) }
+  claim if succeeds {
+    every name: Text {
+      @can_take(name) == ((old self).can_take(name) and not steps.has(name))
+    }
+  }
 
-pub fn Learner.reopen(edit self, steps: [Text]) fails PathError { @set_open(steps, true) }
+  @set_open(steps, false)
+}
+
+pub fn Learner.reopen(edit self, steps: [Text]) fails PathError {
+  claim succeeds == every name in steps { @network.has_step(name) }
+  claim if fails { identical(self, old self) }
+  claim if succeeds {
+    every name: Text {
+      @can_take(name) == ((old self).can_take(name) or steps.has(name))
+    }
+  }
+
+  @set_open(steps, true)
+}
 
 fn Learner.set_open(edit self, names: [Text], is_open: Bool) fails PathError {
+  claim succeeds == every name in names { @network.has_step(name) }
+  claim if fails { identical(self, old self) }
+  claim if succeeds {
+    every name: Text {
+      @can_take(name) == if names.has(name) { is_open } else { (old self).can_take(name) }
+    }
+  }
+
   steps = @network.numbers_of(names)
+  prove every number, step in @network.steps { steps.has(number) == names.has(step.name) }
+
   if steps.all(step => @is_open[step] == is_open) { return }
 
-  for step in steps { @is_open[step] = is_open }
+  for at, step in steps {
+    invariant @is_open.size == old @is_open.size
+    invariant every i in 0..@is_open.size {
+      @is_open[i] == if steps[..at].has(i) { is_open } else { (old @is_open)[i] }
+    }
+
+    @is_open[step] = is_open
+  }
+
   @explorer.replace_paths(spanner.spanning_paths(@network.dag, @is_open))
+}
+
+fn Learner.names_of_open(self, path: [Size]) -> List<Text> {
+  proved require @network.dag.is_open_path(@is_open, path)
+  claim @is_open_path(result) and @network.numbered(result) == path
+
+  names = @network.names_of(path)
+  proof network.names_and_numbers_agree(@network, names)
+
+  names
+}
+
+// The claims above are written in these terms, which are never compiled.
+
+// Whether there's a step of this name, and it's open.
+pub spec fn Learner.can_take(self, name: Text) -> Bool {
+  @network.has_step(name) and @is_open[@network.number(name)]
+}
+
+pub spec fn Learner.is_open_path(self, path: [Text]) -> Bool {
+  @network.is_path(path) and every name in path { @can_take(name) }
+}
+
+pub spec fn Learner.estimated_total(self, path: [Text]) -> F64 {
+  dag.sum_along(@fit.costs, @network.numbered(path))
 }

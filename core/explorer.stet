@@ -26,6 +26,8 @@ pub type Explorer {
 }
 
 pub fn Explorer.new(options: Options, take paths: List<List<Size>>) -> Explorer {
+  claim result.paths == old paths
+
   var explorer = Explorer { options, paths: [], unsure: Deque() }
   explorer.replace_paths(paths)
   explorer
@@ -34,6 +36,8 @@ pub fn Explorer.new(options: Options, take paths: List<List<Size>>) -> Explorer 
 // The count of revisits carries over, so that a step which often closes and reopens doesn't keep
 // exploring at its early rate.
 pub fn Explorer.replace_paths(edit self, take paths: List<List<Size>>) {
+  claim @paths == old paths
+
   @unsure = Deque()
   for at in 0..paths.size { @unsure.push_back(at) }
   @paths = paths
@@ -41,6 +45,9 @@ pub fn Explorer.replace_paths(edit self, take paths: List<List<Size>>) {
 
 // Returns the path to explore now, or none if this trip should take the best one.
 pub fn Explorer.next(edit self, fit: Fit) -> List<Size>? {
+  claim @paths == old @paths
+  claim if result is some(path) { @paths.has(path) }
+
   at = try (@next_unsure(fit) else @next_revisit())
   @paths[at]
 }
