@@ -1,4 +1,5 @@
 import random
+import ./dag { Link }
 import ./fit { Fit }
 import ./samples { open_paths, random_dag, rank, stages }
 
@@ -34,5 +35,30 @@ test "shares stay small, so noise isn't multiplied" (seed: u8) {
   for chance in [0.0, rng.float(), 1.0] {
     path: List<Size> = List.filled_by(40, stage => 2 * stage + Int(rng.chance(chance)))
     expect 1.0 / fit.evidence(path) <= F64(picked.size) * 2.0 * 2.0
+  }
+}
+
+// A fit to a total of 1 on one picked path, and 0 on the rest, gives each path's share of that one.
+test "no path has a share above 2" (seed: u8) {
+  var rng = random.new(seed), links = List<Link>()
+  for from in 0..15 {
+    for _ in 0..3 {
+      links.push(Link { from, to: min(from + rng.between(1, 2), 15) })
+    }
+  }
+
+  graph = Dag { place_count: 16, start: 0, finish: 15, links }
+  is_open = links.map(_ => true)
+  picked = spanning_paths(graph, is_open)
+  for chosen in picked {
+    for sign in [1.0, -1.0] {
+      var fit = Fit.new(links.size)
+      for path in picked {
+        fit.add(path, if path == chosen { sign } else { 0.0 })
+      }
+
+      expect graph.cheapest_path(is_open, fit.costs) is some(lowest)
+        and total_cost(fit.costs, lowest) >= -2.0 - 1e-9
+    }
   }
 }
