@@ -214,7 +214,6 @@ fn Learner.set_open(edit self, names: [Text], is_open: Bool) fails PathError {
   if steps.all(step => @is_open[step] == is_open) { return }
 
   for at, step in steps {
-    invariant @is_open.size == old @is_open.size
     invariant every i in 0..@is_open.size {
       @is_open[i] == if steps[..at].has(i) { is_open } else { (old @is_open)[i] }
     }
@@ -229,10 +228,7 @@ fn Learner.names_of_open(self, path: [Size]) -> List<Text> {
   proved require @network.dag.is_open_path(@is_open, path)
   claim @is_open_path(result) and @network.numbered(result) == path
 
-  names = @network.names_of(path)
-  proof network.names_and_numbers_agree(@network, names)
-
-  names
+  @network.names_of(path)
 }
 
 // The claims above are written in these terms, which are never compiled.

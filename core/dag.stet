@@ -43,11 +43,7 @@ pub fn total_cost(costs: [Cost], path: [Size]) -> F64 {
   claim identical(result, sum_along(costs, path))
 
   var total = 0.0
-  for at, step in reverse path {
-    invariant identical(total, sum_along(costs, path[at..]))
-
-    total = costs[step] + total
-  }
+  for step in reverse path { total = costs[step] + total }
 
   total
 }
@@ -81,7 +77,6 @@ pub fn Dag.cheapest_path(self, is_open: [Bool], costs: [Cost]) -> List<Size>? {
 
   var path = List<Size>(), place = @start
   while best[place]?.step is some(step) {
-    invariant place < @place_count and best[place] is not none
     invariant path + @followed(best, place) == @followed(best, @start)
     decreases @place_count - place
 

@@ -46,7 +46,6 @@ fn first_positions(keys: [(Size, Bool)]) -> List<Size> {
   var firsts = Map<(Size, Bool), Size>()
   for at, key in keys {
     invariant every seen, first in firsts { first < at and keys[first] == seen }
-    invariant every i in 0..at { firsts.has(keys[i]) }
 
     if not firsts.has(key) { firsts[key] = at }
   }

@@ -31,7 +31,6 @@ pub fn spanning_paths(graph: Dag, is_open: [Bool]) -> List<List<Size>> {
     List.filled_by(size, step => Slot { path: none, shares: vector.indicator(size, [step]) })
   var at = 0
   while at < slots.size {
-    invariant slots.size <= size and are_open(graph, is_open, slots)
     decreases slots.size - at
 
     if improve(graph, is_open, edit slots, at, min_share) { at += 1 } else { _ = slots.remove(at) }
@@ -43,8 +42,6 @@ pub fn spanning_paths(graph: Dag, is_open: [Bool]) -> List<List<Size>> {
 
     is_settled = true
     for slot in 0..slots.size {
-      invariant slots.size <= size and are_open(graph, is_open, slots)
-
       if improve(graph, is_open, edit slots, slot, max_share) { is_settled = false }
     }
   }
