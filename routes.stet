@@ -57,6 +57,9 @@ pub type Learner {
   claim every path in @explorer.paths { @network.dag.is_open_path(@is_open, path) }
   claim every method { identical(@network, old @network) }
   claim every pub method except [close, reopen] { @is_open == old @is_open }
+  claim every pub method except [report] {
+    identical(@fit, old @fit) and identical(@groups, old @groups)
+  }
 
 // Steps may come in any order. One that's on no path from `start` to `finish` is never suggested.
 pub fn Learner.new(start: Str, finish: Str, steps: [Step], options: Options = Options {}) -> Learner
@@ -66,6 +69,12 @@ pub fn Learner.new(start: Str, finish: Str, steps: [Step], options: Options = Op
       and result.network.finish == finish
       and is_permutation(result.network.steps, steps)
       and every name: Text { result.can_take(name) == result.network.has_step(name) }
+  }
+
+  claim if succeeds {
+    every a in 0..steps.size {
+      every b in 0..steps.size { result.groups.are_together(a, b) }
+    }
   }
 
   net = Network.new(start, finish, steps)
@@ -90,9 +99,6 @@ pub fn Learner.next_path(edit self) -> Suggestion? {
         and (next.is_exploring or @estimated_total(next.path) <= @estimated_total(other))
     }
   }
-
-  // Asking changes no estimate.
-  claim identical(@fit, old @fit)
 
   if @explorer.next(@fit) is some(path) {
     return Suggestion { path: @names_of_open(path), is_exploring: true }
