@@ -13,3 +13,13 @@
 5. Estimates are the least-squares fit of all that I've reported, and a path that my reports say too little about gets no estimate.
 6. Steps are listed together exactly when they were on the same trips.
 7. A call that's refused changes nothing.
+
+## Other rules
+- A step that's on no path from start to finish is accepted, and never suggested. A cycle is refused even if no trip could reach it, and so is a start that's also the finish.
+- Totals may be negative. The limit of ±1e100 only keeps the fit's sums from overflowing.
+- A trip may be reported after one of its steps has closed, and `estimate` answers for closed paths too.
+- Closing a closed step or reopening an open one does nothing. Closing the last open path is allowed.
+- The steps that no trip has taken are listed as one inseparable group, and have no fitted cost.
+- Where many step costs fit equally well, `step_costs` gives those with the least sum of squares, so inseparable steps share their cost evenly.
+- `step_costs` and each inseparable group list steps in the order of travel, and not in the order that they were given.
+- Among paths with the same estimated total, any one may be suggested. The same calls always get the same one.

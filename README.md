@@ -1,3 +1,89 @@
 # routes
+A Stet package that learns the cheapest path through a network of stages when only each trip's total cost is seen. A request may pass through a choice of gateway, relay and backend, while its sender sees only the total delay. Paths share steps, so a few trips say what all the paths cost: ten stages of three choices have 59,049 paths, and 21 of them fix the totals of the rest.
 
-Learns the cheapest path through a network of stages when only each trip's total cost is seen.
+Add it to your project with `stet add DIR local/routes`, where DIR is this folder.
+
+```stet
+import local/routes { Learner, Step }
+
+// Stands in for sending a request, and timing it.
+fn send(path: [Text]) -> F64 {
+  (if path.has("south") { 4.0 } else { 10.0 }) + (if path.has("new") { 20.0 } else { 30.0 })
+}
+
+fn main() {
+  steps = [
+    Step { name: "north", from: "client", to: "hub" },
+    Step { name: "south", from: "client", to: "hub" },
+    Step { name: "old", from: "hub", to: "done" },
+    Step { name: "new", from: "hub", to: "done" },
+  ]
+  var learner = Learner.new("client", "done", steps)
+
+  for _ in 0..4 {
+    next = learner.next_path() else break  // Every path is closed.
+    learner.report(next.path, send(next.path))
+    why = if next.is_exploring { "exploring" } else { "best" }
+    Console.print("{next.path.join(" > ")} ({why})")
+  }
+}
+```
+```text
+north > old (exploring)
+south > old (exploring)
+north > new (exploring)
+south > new (best)
+```
+demo/main.stet is a longer program, with noisy delays and an outage.
+
+## Calls
+A step leads from one place to another, and the steps may not form a cycle. A path is a list of steps' names. If a cost belongs to a server, make the server a step, as above. If it belongs to the link between two servers, make them places and the link a step, as bench/main.stet does.
+
+| Call | What it does |
+|-|-|
+| `Learner.new(start, finish, steps, options)` | Fails if two steps share a name, or there's a cycle, or no path. The options may be left out. |
+| `next_path()` | Returns a path and whether it's exploring, or none if every path is closed. Trips may overlap. |
+| `report(path, total)` | Records a trip along any path, suggested or not. Fails if that isn't a path, or the total isn't a number within ±1e100. |
+| `close(steps)`, `reopen(steps)` | Keep steps out of suggestions, and let them back in. What was learned is kept. |
+| `estimate(path)` | Returns a path's estimated total and how many trips' worth of evidence is behind it, or none if the totals leave it open. |
+| `inseparable_steps()` | Lists the steps that the totals can't tell apart, in groups that were on exactly the same trips. |
+| `step_costs()` | Returns the fitted cost of each step that has been taken, and whether the totals determine it. |
+| `exploring_set()` | Returns the paths that exploration takes. |
+
+**Report a failed trip too,** as your timeout for instance, or close the step that failed. A path that's never reported is suggested again and again, since nothing is known about it. Totals are averaged, so a penalty far above any real total takes a long time to wear off.
+
+**A single step's cost is rarely determined,** even if it's in no group. Adding 5 to every gateway and taking 5 from every relay changes no total. Rely on totals, and on differences such as that between two gateways.
+
+A Learner is a plain value that does no input or output and uses no random numbers. To use one from several tasks, keep it in a shared type.
+
+## How it explores
+The exploring set is a smallest set of open paths of which every open path is a weighted sum. It's picked so that no weight is beyond ±2, which limits how far noise is multiplied, and it's picked again when steps close or reopen.
+
+Its paths are suggested in turn until each has `min_trips` trips' worth of evidence (1 by default). After that you get the path with the lowest estimated total, apart from revisits to the set that get rarer: with d paths in it, n trips include about √(2nd). `Options { min_trips: 20, keeps_exploring: false }` explores harder at first, and makes no revisits.
+
+## Speed
+Memory, and the time for a trip, grow with the square of the number of steps, and not with the number of paths or trips. `new`, `close`, `reopen`, the first `next_path` after those two, and `step_costs` grow with its cube at worst. These times are from bench/main.stet:
+
+| Steps | `next_path` and `report` | `new` | `step_costs` |
+|-:|-:|-:|-:|
+| 60 | 5 µs | 0.3 ms | 0.1 ms |
+| 220 | 17 µs | 1 ms | 2 ms |
+| 840 | 0.3 ms | 15 ms | 0.2 s |
+| 2,112 | 7 ms | 0.1 s | 9 s |
+
+## What's proved
+These hold for every call that returns.
+- Every suggestion is a connected path from start to finish that avoids closed steps, and there's a suggestion whenever there's such a path.
+- Outside exploration, no open path has a lower estimated total than the suggestion. That's the total that `estimate` returns, to the last bit.
+- The exploring set holds only open paths, and never more of them than the graph has steps.
+- `close` and `reopen` change which steps are open exactly as you ask, and `next_path` and `report` don't change that.
+- `report` accepts exactly the paths with a total in range, and no other call changes the fit or the groups. A refused `report`, `close` or `reopen` changes nothing.
+- Two steps stay in one group exactly as long as each trip takes both or neither. Listing the groups is only tested.
+
+**Checked at run time:** `new` checks that its numbering of places and steps matches your description, and each fitted cost is checked to be finite.
+
+**Only tested,** mostly on random networks against a list of every path and trip:
+- The estimates and step costs are the least-squares ones, and a path has an estimate just when the trips span it. These use floats, so a path that differs from a spanned one by less than about a millionth counts as spanned.
+- The exploring set spans the open paths, with weights within ±2.
+- When it explores, and that the first exploration ends.
+- Which networks `new` refuses.
