@@ -12,10 +12,10 @@ import ./core/groups { Groups }
 import ./core/network { Network }
 import ./core/spanner
 
-pub type TripCount = explorer.TripCount
-
+// These are described where they're defined, in core/.
 pub type Step = network.Step
 pub type Options = explorer.Options
+pub type TripCount = explorer.TripCount
 pub type NetworkError = network.NetworkError
 pub type PathError = network.PathError
 
