@@ -64,7 +64,25 @@ test "trips that weren't suggested save exploring" {
 }
 
 test "min_trips has each path of the exploring set tried that often" {
-  var learner = shop(Options { min_trips: 5 })
+  min_trips = each(1, 2, 5, 20, 1000)
+  var learner = shop(Options { min_trips })
+  expect learner.explore() == 4 * min_trips
+}
+
+test "min_trips isn't cut short by rounding, however large it is" {
+  set_time_limit(120s)
+  steps = [Step { name: "cache", from: "client", to: "done" }]
+  var learner = Learner.new("client", "done", steps, Options { min_trips: 1_000_000 })
+  for _ in 0..999_999 { learner.report(["cache"], 25.0) }
+  expect learner.explore() == 1
+}
+
+test "min_trips still holds after a step closes, and after it reopens" {
+  var learner = shop(Options { min_trips: 20, keeps_exploring: false })
+  learner.close(["cache"])
+  expect learner.explore() == 3 * 20
+
+  learner.reopen(["cache"])
   expect learner.explore() == 20
 }
 

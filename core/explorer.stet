@@ -13,7 +13,8 @@ pub data Options {
   keeps_exploring: Bool = true,
 }
 
-// Evidence is rounded, so that one trip can come to a hair under 1.
+// Evidence is rounded, so that one trip can come to a hair under 1. This is a part of one trip, and
+// not of `min_trips`, or a large enough `min_trips` would be let off whole trips.
 const rounding_margin = 1e-6
 
 // `unsure` has the positions of the paths that may still lack evidence, in the order to try them.
@@ -56,7 +57,7 @@ pub fn Explorer.next(edit self, fit: Fit) -> List<Size>? {
 // the back, so that trips which are under way together take different paths.
 fn Explorer.next_unsure(edit self, fit: Fit) -> Size? {
   while @unsure.pop_front() is some(at) {
-    if fit.evidence(@paths[at]) < F64(@options.min_trips) * (1.0 - rounding_margin) {
+    if fit.evidence(@paths[at]) < F64(@options.min_trips) - rounding_margin {
       @unsure.push_back(at)
       return at
     }
