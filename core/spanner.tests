@@ -38,27 +38,49 @@ test "shares stay small, so noise isn't multiplied" (seed: u8) {
   }
 }
 
-// A fit to a total of 1 on one picked path, and 0 on the rest, gives each path's share of that one.
-test "no path has a share above 2" (seed: u8) {
+// Three steps lead on from each place, and none goes more than `reach` places ahead.
+fn ladder(length: Size, reach: Size, seed: Size) -> Dag {
   var rng = random.new(seed), links = List<Link>()
-  for from in 0..15 {
+  for from in 0..length {
     for _ in 0..3 {
-      links.push(Link { from, to: min(from + rng.between(1, 2), 15) })
+      links.push(Link { from, to: min(from + rng.between(1, reach), length) })
     }
   }
 
-  graph = Dag { place_count: 16, start: 0, finish: 15, links }
-  is_open = links.map(_ => true)
+  Dag { place_count: length + 1, start: 0, finish: length, links }
+}
+
+// A fit to a total of 1 on one picked path, and 0 on the rest, gives each path's share of that one.
+fn largest_share(graph: Dag) -> F64 {
+  is_open = graph.links.map(_ => true)
   picked = spanning_paths(graph, is_open)
+  var largest = 0.0
   for chosen in picked {
     for sign in [1.0, -1.0] {
-      var fit = Fit.new(links.size)
+      var fit = Fit.new(graph.links.size)
       for path in picked {
         fit.add(path, if path == chosen { sign } else { 0.0 })
       }
 
-      expect graph.cheapest_path(is_open, fit.costs) is some(lowest)
-        and total_cost(fit.costs, lowest) >= -2.0 - 1e-9
+      lowest = graph.cheapest_path(is_open, fit.costs) else panic("every step is open")
+      largest = max(largest, -total_cost(fit.costs, lowest))
     }
   }
+
+  largest
+}
+
+// One swap for a large share tends to settle a long ladder. It's the short ones, and those with a
+// long reach, that are left with a share a little above 2 if the swapping stops too soon.
+test "no path has a share above 2" (seed: u8) {
+  set_time_limit(120s)
+  for (length, reach) in [(6, 2), (10, 3), (12, 4), (15, 2)] {
+    expect largest_share(ladder(length, reach, seed)) <= 2.0 + 1e-9
+  }
+}
+
+// If only shares above 3 were swapped away, these would be left with 3, 2.5, 2.25, 2.11 and 2.05.
+test "a share that's only just above 2 is swapped away too" {
+  (length, reach, seed) = each((4, 2, 40), (10, 3, 284), (15, 4, 173), (20, 4, 245), (30, 4, 93))
+  expect largest_share(ladder(length, reach, seed)) <= 2.0 + 1e-9
 }
