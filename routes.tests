@@ -129,6 +129,45 @@ test "exploring goes on, evenly and ever more rarely" {
   expect visits == Map.of(learner.exploring_set(), path => (path, 50))
 }
 
+// Which of the next few suggestions explore, counting from 1.
+fn Learner.revisits_among(edit self, count: Int) -> List<Int> {
+  var turns = List<Int>()
+  for turn in 1..=count {
+    if @suggest().is_exploring { turns.push(turn) }
+  }
+
+  turns
+}
+
+test "revisits keep their pace when a step closes, and when it reopens" {
+  var learner = shop()
+  for path in learner.exploring_set() { learner.report(path, total_delay(path)) }
+
+  // These are two rounds of the four paths, and two of the three trips before the next revisit.
+  expect learner.revisits_among(22) == [2, 4, 6, 8, 11, 14, 17, 20]
+
+  // With three paths, the ninth revisit is the last of round 3.
+  learner.close(["cache"])
+  expect learner.revisits_among(13) == [2, 7, 12]
+
+  // With four again, the twelfth is the last of round 3.
+  learner.reopen(["cache"])
+  expect learner.revisits_among(13) == [3, 8, 13]
+}
+
+test "a step that keeps closing and reopening neither ends the revisits nor hurries them" {
+  var learner = shop(), revisits = 0
+  for path in learner.exploring_set() { learner.report(path, total_delay(path)) }
+  period = each(1, 10, 100)
+  for _ in 0..5300 / period {
+    learner.close(["cache"])
+    learner.reopen(["cache"])
+    revisits += learner.revisits_among(period).size
+  }
+
+  expect revisits == 4 * 50
+}
+
 // The trip is 20 too slow, on a path that's best by 1 and isn't in the exploring set. After k
 // rounds the fit keeps about 60 / (k + 4) of that error, so it takes 57 rounds, or 6,700 trips.
 test "one unlucky trip hides the best path only if exploring stops" {

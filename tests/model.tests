@@ -17,7 +17,33 @@ fn Learner.expected_total(self, path: [Size]) -> F64 {
   @estimate(named(path))?.total else panic("{path} should have an estimate")
 }
 
+// When to explore, as README.md gives it. It knows nothing of closing and reopening, which only
+// change the set that it's given.
+type Schedule { options: Options, revisits: Int = 0, trips_on_best: Int = 0 }
+
+// The paths that this turn may explore. If there are none, it has to take the best path.
+fn Schedule.take_turn(edit self, learner: Learner) -> List<List<Text>> {
+  set = learner.exploring_set()
+  lacking = set.filter(path => {
+    (learner.estimate(path)?.evidence else 0.0) < F64(@options.min_trips) - 1e-6
+  })
+
+  if not lacking.is_empty() or set.is_empty() or not @options.keeps_exploring { return lacking }
+
+  // In round k, each revisit follows k trips on the best path.
+  if @trips_on_best <= @revisits / set.size {
+    @trips_on_best += 1
+    return []
+  }
+
+  due = set[@revisits % set.size]
+  @revisits += 1
+  @trips_on_best = 0
+  [due]
+}
+
 test "every rule holds as trips overlap and steps close and reopen" (seed: u32) {
+  set_time_limit(120s)
   var rng = random.new(seed)
   graph = random_dag(edit rng)
   size = graph.links.size
@@ -31,13 +57,14 @@ test "every rule holds as trips overlap and steps close and reopen" (seed: u32) 
 
   var is_open = List.filled(size, true), under_way = List<List<Size>>(), trips = List<Trip>()
   every_path = open_paths(graph, is_open)
-  options = Options { min_trips: rng.between(1, 2), keeps_exploring: rng.chance(0.5) }
+  options = Options { min_trips: rng.between(1, 4), keeps_exploring: rng.chance(0.5) }
   var learner = Learner.new("p{graph.start}", "p{graph.finish}", steps, options) catch e {
     expect e is :no_path and every_path.is_empty()
     return
   }
 
-  for _ in 0..40 {
+  var schedule = Schedule { options }
+  for _ in 0..rng.between(1, 120) {
     if rng.chance(0.2) {
       step = rng.below(size)
       is_open[step] = rng.chance(0.6)
@@ -49,13 +76,15 @@ test "every rule holds as trips overlap and steps close and reopen" (seed: u32) 
     expect exploring_set.size <= size and exploring_set.all(path => open.has(path))
     expect rank(size, exploring_set) == rank(size, open)
 
+    to_explore = schedule.take_turn(learner)
     suggestion = learner.next_path()
     expect (suggestion is none) == open.is_empty()
     if suggestion is some(next) {
       path = numbered(next.path)
       expect open.has(path)
+      expect next.is_exploring == not to_explore.is_empty()
       if next.is_exploring {
-        expect exploring_set.has(path)
+        expect exploring_set.has(path) and to_explore.has(next.path)
       } else {
         expect open.all(other => learner.expected_total(path) <= learner.expected_total(other))
       }
