@@ -136,3 +136,26 @@ test "the smallest costs are those that gradient descent finds" (seed: u32) {
     expect (fit.evidence([step]) > 0.0) == (rank(size, taken + [[step]]) == rank(size, taken))
   }
 }
+
+// The best estimate is the mix of the trips that makes up the path with the least sum of squares,
+// which is its variance. Finding that is a fit too, with the roles of steps and trips swapped.
+test "a path's evidence is one over the variance of its estimate" (seed: u32) {
+  set_time_limit(120s)
+  var rng = random.new(seed)
+  graph = random_dag(edit rng)
+  size = graph.links.size
+  paths = open_paths(graph, List.filled(size, true))
+  trips = random_trips(edit rng, paths)
+  taken = trips.map(trip => trip.path)
+  spanned = paths.filter(path => rank(size, taken + [path]) == rank(size, taken))
+  path = rng.choice(spanned) else return
+
+  numbers: List<Size> = List.filled_by(trips.size, at => at)
+  swapped = List.filled_by(size, step => Trip {
+    path: numbers.filter(at => taken[at].has(step)),
+    total: if path.has(step) { 1.0 } else { 0.0 },
+  })
+
+  variance = descended(trips.size, swapped).sum(share => share * share)
+  expect (fitted(size, trips).evidence(path) * variance).is_near(1.0, 1e-6)
+}
