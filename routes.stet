@@ -60,6 +60,19 @@ pub type Learner {
   claim every pub method except [report] {
     identical(@fit, old @fit) and identical(@groups, old @groups)
   }
+  claim every method { @explorer.options == old @explorer.options }
+  claim every pub method except [next_path] {
+    @explorer.revisits == old @explorer.revisits
+      and @explorer.trips_since_revisit == old @explorer.trips_since_revisit
+  }
+  // The set is only picked again when a step closes or reopens, and then all of it is looked at.
+  claim every pub method except [next_path] {
+    if @is_open == old @is_open {
+      identical(@explorer, old @explorer)
+    } else {
+      @explorer.is_unsure_of_all()
+    }
+  }
 
 // Steps may come in any order. One that's on no path from `start` to `finish` is never suggested.
 pub fn Learner.new(start: Str, finish: Str, steps: [Step], options: Options = Options {}) -> Learner
@@ -75,6 +88,13 @@ pub fn Learner.new(start: Str, finish: Str, steps: [Step], options: Options = Op
     every a in 0..steps.size {
       every b in 0..steps.size { result.groups.are_together(a, b) }
     }
+  }
+
+  claim if succeeds {
+    result.explorer.options == options
+      and result.explorer.is_unsure_of_all()
+      and result.explorer.revisits == 0
+      and result.explorer.trips_since_revisit == 0
   }
 
   net = Network.new(start, finish, steps)
@@ -98,6 +118,19 @@ pub fn Learner.next_path(edit self) -> Suggestion? {
       result is some(next)
         and (next.is_exploring or @estimated_total(next.path) <= @estimated_total(other))
     }
+  }
+
+  claim @explorer.paths == old @explorer.paths
+  claim if result is some(next) and next.is_exploring { @is_in_exploring_set(next.path) }
+  claim @explorer.follows(old @explorer, @fit, result is some(next) and next.is_exploring)
+
+  // No trip is wasted on a path that's well known, except by a revisit. The caller allowed those,
+  // and there are never two in a row.
+  claim if result is some(next) and next.is_exploring {
+    @evidence_on(next.path) < F64(@explorer.options.min_trips)
+      or (@explorer.options.keeps_exploring
+        and old @explorer.trips_since_revisit > 0
+        and @explorer.trips_since_revisit == 0)
   }
 
   if @explorer.next(@fit) is some(path) {
@@ -175,6 +208,7 @@ pub fn Learner.inseparable_steps(self) -> List<List<Text>> {
 pub fn Learner.exploring_set(self) -> List<List<Text>> {
   claim result.size <= @network.steps.size
   claim every path in result { @is_open_path(path) }
+  claim every path: List<Text> { result.has(path) == @is_in_exploring_set(path) }
 
   @explorer.paths.map(path => @names_of_open(path))
 }
@@ -214,6 +248,12 @@ fn Learner.set_open(edit self, names: [Text], is_open: Bool) fails PathError {
     }
   }
 
+  claim if @is_open == old @is_open {
+    identical(self, old self)
+  } else {
+    @explorer.is_unsure_of_all()
+  }
+
   steps = @network.numbers_of(names)
   prove every number, step in @network.steps { steps.has(number) == names.has(step.name) }
 
@@ -250,4 +290,13 @@ pub spec fn Learner.is_open_path(self, path: [Text]) -> Bool {
 
 pub spec fn Learner.estimated_total(self, path: [Text]) -> F64 {
   dag.sum_along(@fit.costs, @network.numbered(path))
+}
+
+pub spec fn Learner.is_in_exploring_set(self, path: [Text]) -> Bool {
+  (every name in path { @network.has_step(name) })
+    and any known in @explorer.paths { known == @network.numbered(path) }
+}
+
+pub spec fn Learner.evidence_on(self, path: [Text]) -> F64 {
+  @fit.evidence(@network.numbered(path))
 }

@@ -19,15 +19,18 @@ const rounding_margin = 1e-6
 
 // `unsure` has the positions of the paths that may still lack evidence, in the order to try them.
 pub type Explorer {
-  options: Options,
+  pub readonly options: Options,
   pub readonly paths: List<List<Size>>,
   unsure: Deque<Size>,
-  revisits: Size = 0,
-  trips_since_revisit: Size = 0,
+  pub readonly revisits: Size = 0,
+  pub readonly trips_since_revisit: Size = 0,
 }
+  claim every at in @unsure { at < @paths.size }
+  claim every method { @options == old @options }
 
 pub fn Explorer.new(options: Options, take paths: List<List<Size>>) -> Explorer {
-  claim result.paths == old paths
+  claim result.options == options and result.paths == old paths and result.is_unsure_of_all()
+  claim result.revisits == 0 and result.trips_since_revisit == 0
 
   var explorer = Explorer { options, paths: [], unsure: Deque() }
   explorer.replace_paths(paths)
@@ -37,10 +40,10 @@ pub fn Explorer.new(options: Options, take paths: List<List<Size>>) -> Explorer 
 // The count of revisits carries over, so that a step which often closes and reopens doesn't keep
 // exploring at its early rate.
 pub fn Explorer.replace_paths(edit self, take paths: List<List<Size>>) {
-  claim @paths == old paths
+  claim @paths == old paths and @is_unsure_of_all()
+  claim @revisits == old @revisits and @trips_since_revisit == old @trips_since_revisit
 
-  @unsure = Deque()
-  for at in 0..paths.size { @unsure.push_back(at) }
+  @unsure = Deque.of(List.filled_by(paths.size, at => at))
   @paths = paths
 }
 
@@ -48,6 +51,8 @@ pub fn Explorer.replace_paths(edit self, take paths: List<List<Size>>) {
 pub fn Explorer.next(edit self, fit: Fit) -> List<Size>? {
   claim @paths == old @paths
   claim if result is some(path) { @paths.has(path) }
+  claim @follows(old self, fit, result is not none)
+  claim if result is some(path) and not @is_sure() { fit.evidence(path) < F64(@options.min_trips) }
 
   at = try (@next_unsure(fit) else @next_revisit())
   @paths[at]
@@ -56,6 +61,16 @@ pub fn Explorer.next(edit self, fit: Fit) -> List<Size>? {
 // Evidence only grows, so a path that has enough leaves the queue for good. One that hasn't goes to
 // the back, so that trips which are under way together take different paths.
 fn Explorer.next_unsure(edit self, fit: Fit) -> Size? {
+  claim identical(self, Explorer { ..old self, unsure: @unsure })
+  claim if result is some(at) { @is_unsure_of(at) and @lacks_evidence(fit, at) } else { @is_sure() }
+  claim every at in 0..@paths.size {
+    if @is_unsure_of(at) { (old self).is_unsure_of(at) }
+  }
+
+  claim every at in 0..@paths.size {
+    if (old self).is_unsure_of(at) and @lacks_evidence(fit, at) { @is_unsure_of(at) }
+  }
+
   while @unsure.pop_front() is some(at) {
     if fit.evidence(@paths[at]) < F64(@options.min_trips) - rounding_margin {
       @unsure.push_back(at)
@@ -82,4 +97,43 @@ fn Explorer.next_revisit(edit self) -> Size? {
   @revisits += 1
   @trips_since_revisit = 0
   at
+}
+
+// The claims above are written in these terms, which are never compiled.
+
+pub spec fn Explorer.is_unsure_of(self, at: Int) -> Bool { @unsure.items().has(at) }
+
+pub spec fn Explorer.is_unsure_of_all(self) -> Bool {
+  every at in 0..@paths.size { @is_unsure_of(at) }
+}
+
+pub spec fn Explorer.is_sure(self) -> Bool { @unsure.size == 0 }
+
+// The margin is written out, so that a change to `rounding_margin` can't change the rule with it.
+pub spec fn Explorer.lacks_evidence(self, fit: Fit, at: Int) -> Bool {
+  0 <= at < @paths.size and fit.evidence(@paths[at]) < F64(@options.min_trips) - 0.000001
+}
+
+// In round k, a revisit is due after k trips on the best path.
+pub spec fn Explorer.is_revisit_due(self) -> Bool {
+  @options.keeps_exploring and @paths.size > 0 and @trips_since_revisit > @revisits / @paths.size
+}
+
+// Whether this is the right state after one more suggestion, and that was right to explore or not.
+pub spec fn Explorer.follows(self, before: Explorer, fit: Fit, did_explore: Bool) -> Bool {
+  is_lacking = any at in 0..before.paths.size {
+    before.is_unsure_of(at) and before.lacks_evidence(fit, at)
+  }
+
+  is_revisit = not is_lacking and before.is_revisit_due()
+  is_counted = not is_lacking and before.options.keeps_exploring and before.paths.size > 0
+
+  did_explore == (is_lacking or is_revisit)
+    and @is_sure() == not is_lacking
+    and (every at in 0..before.paths.size {
+      if before.is_unsure_of(at) and before.lacks_evidence(fit, at) { @is_unsure_of(at) }
+    })
+    and @revisits == before.revisits + Int(is_revisit)
+    and @trips_since_revisit
+      == if is_revisit { 0 } else { before.trips_since_revisit + Int(is_counted) }
 }
