@@ -55,6 +55,9 @@ pub type Learner {
   claim @groups.step_count() == @network.steps.size
   claim @explorer.paths.size <= @network.steps.size
   claim every path in @explorer.paths { @network.dag.is_open_path(@is_open, path) }
+  claim every other: List<Size> {
+    if @network.dag.is_open_path(@is_open, other) { @explorer.paths.size > 0 }
+  }
   claim every method { identical(@network, old @network) }
   claim every pub method except [close, reopen] { @is_open == old @is_open }
   claim every pub method except [report] {
@@ -138,13 +141,7 @@ pub fn Learner.next_path(edit self) -> Suggestion? {
   }
 
   best = @network.dag.cheapest_path(@is_open, @fit.costs)
-  prove every other: List<Text> {
-    if @is_open_path(other) {
-      @network.dag.is_open_path(@is_open, @network.numbered(other))
-    }
-  } by {
-    network.names_and_numbers_agree(@network, other)
-  }
+  proof open_paths_agree(self)
 
   Suggestion { path: @names_of_open(try best), is_exploring: false }
 }
@@ -209,6 +206,11 @@ pub fn Learner.exploring_set(self) -> List<List<Text>> {
   claim result.size <= @network.steps.size
   claim every path in result { @is_open_path(path) }
   claim every path: List<Text> { result.has(path) == @is_in_exploring_set(path) }
+  claim every other: List<Text> {
+    if @is_open_path(other) { result.size > 0 }
+  }
+
+  proof open_paths_agree(self)
 
   @explorer.paths.map(path => @names_of_open(path))
 }
@@ -299,4 +301,14 @@ pub spec fn Learner.is_in_exploring_set(self, path: [Text]) -> Bool {
 
 pub spec fn Learner.evidence_on(self, path: [Text]) -> F64 {
   @fit.evidence(@network.numbered(path))
+}
+
+proof fn open_paths_agree(learner: Learner) {
+  claim every path: List<Text> {
+    if learner.is_open_path(path) {
+      learner.network.dag.is_open_path(learner.is_open, learner.network.numbered(path))
+    }
+  } by {
+    network.names_and_numbers_agree(learner.network, path)
+  }
 }

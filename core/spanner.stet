@@ -6,6 +6,9 @@
 // It starts from a basis with one slot for each step, and swaps paths into the slots. A path's
 // share of a slot is a sum over the path's steps, so a search for the cheapest path finds the one
 // with the largest share, without listing the paths.
+
+part spanner_proofs
+
 import ./dag { Cost, Dag, total_cost }
 import ./vector
 
@@ -25,12 +28,25 @@ pub fn spanning_paths(graph: Dag, is_open: [Bool]) -> List<List<Size>> {
 
   claim result.size <= graph.links.size
   claim every path in result { graph.is_open_path(is_open, path) }
+  claim every other: List<Size> {
+    if graph.is_open_path(is_open, other) { result.size > 0 }
+  }
 
   size = graph.links.size
   var slots =
     List.filled_by(size, step => Slot { path: none, shares: vector.indicator(size, [step]) })
   var at = 0
   while at < slots.size {
+    invariant 0 <= at <= slots.size <= size and are_open(graph, is_open, slots)
+    invariant every i in 0..at { slots[i].path is not none }
+    invariant if at == 0 {
+      every i in 0..slots.size { is_unmixed(slots[i].shares, size, size - slots.size + i) }
+    }
+
+    invariant every other: List<Size> {
+      if at == 0 and graph.is_open_path(is_open, other) { other[0] >= size - slots.size }
+    }
+
     decreases slots.size - at
 
     if improve(graph, is_open, edit slots, at, min_share) { at += 1 } else { _ = slots.remove(at) }
@@ -38,7 +54,8 @@ pub fn spanning_paths(graph: Dag, is_open: [Bool]) -> List<List<Size>> {
 
   var is_settled = false
   while not is_settled {
-    invariant slots.size <= size and are_open(graph, is_open, slots)
+    invariant slots.size == at and at <= size and are_open(graph, is_open, slots)
+    invariant every slot in slots { slot.path is not none }
 
     is_settled = true
     for slot in 0..slots.size {
@@ -55,6 +72,15 @@ fn improve(graph: Dag, is_open: [Bool], edit slots: [Slot], at: Size, threshold:
 
   claim slots.size == old slots.size
   claim if are_open(graph, is_open, old slots) { are_open(graph, is_open, slots) }
+  claim if result { slots[at].path is not none } else { identical(slots, old slots) }
+  claim every i in 0..slots.size { i == at or slots[i].path == (old slots)[i].path }
+  claim every other: List<Size> {
+    if graph.is_open_path(is_open, other)
+        and is_unmixed((old slots)[at].shares, graph.links.size, other[0])
+        and threshold < 1.0 {
+      result
+    }
+  }
 
   path = extreme_path(graph, is_open, slots[at].shares) else return false
   share = slots[at].share_of(path)
@@ -71,22 +97,52 @@ fn improve(graph: Dag, is_open: [Bool], edit slots: [Slot], at: Size, threshold:
   true
 }
 
-fn Slot.share_of(self, path: [Size]) -> F64 { path.sum(step => @shares[step]) }
+fn Slot.share_of(self, path: [Size]) -> F64 {
+  claim every own in path {
+    if is_unmixed(@shares, @shares.size, own) { result >= 1.0 }
+  }
+
+  var share = 0.0
+  for at, step in path {
+    invariant every own in 0..@shares.size {
+      if is_unmixed(@shares, @shares.size, own) {
+        share >= if path[..at].has(own) { 1.0 } else { 0.0 }
+      }
+    }
+
+    share += @shares[step]
+  }
+
+  share
+}
 
 // Returns the open path whose sum is farthest from 0, in either direction.
 fn extreme_path(graph: Dag, is_open: [Bool], values: [F64]) -> List<Size>? {
   require is_open.size == graph.links.size
 
   claim if result is some(path) { graph.is_open_path(is_open, path) }
+  claim every other: List<Size> {
+    if graph.is_open_path(is_open, other) and is_unmixed(values, graph.links.size, other[0]) {
+      result is some(path) and path.has(other[0])
+    }
+  }
 
   costs = values.map(x => Cost(x))
+  negated = values.map(x => Cost(-x))
   lowest = try graph.cheapest_path(is_open, costs)
-  highest = try graph.cheapest_path(is_open, values.map(x => Cost(-x)))
-  if total_cost(costs, highest) > -total_cost(costs, lowest) { highest } else { lowest }
-}
-
-spec fn are_open(graph: Dag, is_open: [Bool], slots: [Slot]) -> Bool {
-  every slot in slots {
-    if slot.path is some(path) { graph.is_open_path(is_open, path) }
+  highest = try graph.cheapest_path(is_open, negated)
+  prove every other: List<Size> {
+    if graph.is_open_path(is_open, other) and is_unmixed(values, graph.links.size, other[0]) {
+      highest.has(other[0])
+        and dag.sum_along(costs, highest) >= 1.0
+        and (lowest.has(other[0]) or dag.sum_along(costs, lowest) == 0.0)
+    }
+  } by {
+    only_one_step_counts(negated, other[0], other)
+    only_one_step_counts(negated, other[0], highest)
+    only_one_step_counts(costs, other[0], highest)
+    only_one_step_counts(costs, other[0], lowest)
   }
+
+  if total_cost(costs, highest) > -total_cost(costs, lowest) { highest } else { lowest }
 }
