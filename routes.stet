@@ -53,6 +53,7 @@ pub type Learner {
 }
   claim @is_open.size == @network.steps.size
   claim @groups.step_count() == @network.steps.size
+  claim @fit.costs.size == @network.steps.size
   claim @explorer.paths.size <= @network.steps.size
   claim every path in @explorer.paths { @network.dag.is_open_path(@is_open, path) }
   claim every other: List<Size> {
@@ -98,6 +99,10 @@ pub fn Learner.new(start: Str, finish: Str, steps: [Step], options: Options = Op
       and result.explorer.is_unsure_of_all()
       and result.explorer.revisits == 0
       and result.explorer.trips_since_revisit == 0
+  }
+
+  claim if succeeds {
+    every name: Text { not result.was_taken(name) }
   }
 
   net = Network.new(start, finish, steps)
@@ -160,6 +165,12 @@ pub fn Learner.report(edit self, path: [Text], total: F64) fails PathError | Bad
     }
   }
 
+  claim if succeeds {
+    every name: Text {
+      @was_taken(name) == ((old self).was_taken(name) or path.has(name))
+    }
+  }
+
   steps = @network.path_of(path)
   prove every number, step in @network.steps { steps.has(number) == path.has(step.name) }
 
@@ -173,7 +184,7 @@ pub fn Learner.report(edit self, path: [Text], total: F64) fails PathError | Bad
 pub fn Learner.estimate(self, path: [Text]) -> Estimate? fails PathError {
   claim succeeds == @network.is_path(path)
   claim if succeeds and result is some(estimate) {
-    identical(estimate.total, @estimated_total(path))
+    identical(estimate.total, @estimated_total(path)) and every name in path { @was_taken(name) }
   }
 
   steps = @network.path_of(path)
@@ -185,8 +196,17 @@ pub fn Learner.estimate(self, path: [Text]) -> Estimate? fails PathError {
 // Returns the least-squares cost of each step that some trip has taken. Where many fits are equally
 // good, it's the one whose costs have the least sum of squares.
 pub fn Learner.step_costs(self) -> List<StepCost> {
+  claim every name: Text { result.any(each => each.step == name) == @was_taken(name) }
+
   var costs = List<StepCost>()
   for number, cost in @fit.smallest_costs() {
+    invariant every each in costs { @was_taken(each.step) }
+    invariant every earlier in 0..number {
+      if @fit.has_seen(earlier) {
+        any each in costs { each.step == @network.steps[earlier].name }
+      }
+    }
+
     if not @fit.has_seen(number) { continue }
     step = @network.steps[number].name
     costs.push(StepCost { step, cost, is_determined: @fit.evidence([number]) > 0.0 })
@@ -284,6 +304,11 @@ fn Learner.names_of_open(self, path: [Size]) -> List<Text> {
 // Whether there's a step of this name, and it's open.
 pub spec fn Learner.can_take(self, name: Text) -> Bool {
   @network.has_step(name) and @is_open[@network.number(name)]
+}
+
+// Whether a reported trip has taken the step of this name.
+pub spec fn Learner.was_taken(self, name: Text) -> Bool {
+  @network.has_step(name) and @fit.has_seen(@network.number(name))
 }
 
 pub spec fn Learner.is_open_path(self, path: [Text]) -> Bool {

@@ -17,16 +17,28 @@ type Equation { pivot: Size, weights: List<F64>, total: F64 }
 
 // Many lists of costs fit equally well, and agree on each path that the trips span. `costs` is the
 // quickest of them to find, which has 0 for each step that isn't a pivot.
-pub type Fit { equations: List<Equation>, pub readonly costs: List<Cost> }
+pub type Fit { equations: List<Equation>, is_seen: List<Bool>, pub readonly costs: List<Cost> }
+  claim @is_seen.size == @costs.size
+  claim every equation in @equations { equation.has_size(@costs.size) }
 
 pub fn Fit.new(step_count: Size) -> Fit {
   claim result.costs.size == step_count
+  claim every step: Size { not result.has_seen(step) }
 
-  Fit { equations: [], costs: List.filled(step_count, 0.0) }
+  Fit {
+    equations: [],
+    is_seen: List.filled(step_count, false),
+    costs: List.filled(step_count, 0.0),
+  }
 }
 
 pub fn Fit.add(edit self, path: [Size], total: F64) {
   claim @costs.size == old @costs.size
+  claim every step: Size {
+    @has_seen(step) == ((old self).has_seen(step) or path.has(step))
+  }
+
+  for step in path { @is_seen[step] = true }
 
   var weights = vector.indicator(@costs.size, path), rest = total
   for edit equation in @equations { equation.absorb(edit weights, edit rest) }
@@ -43,6 +55,11 @@ pub fn Fit.add(edit self, path: [Size], total: F64) {
 // How much the trips say about the total of some steps, as the number of trips over just those
 // steps that would say as much. It's 0 if they leave the total open.
 pub fn Fit.evidence(self, path: [Size]) -> F64 {
+  claim never panics
+  claim result == 0.0 or every step in path { @has_seen(step) }
+
+  if not path.all(step => @has_seen(step)) { return 0.0 }
+
   // Write the path as a mix of the equations. Their totals have independent errors, each as large
   // as one trip's, so the variance of the mix is the sum of the squares of their shares.
   var weights = vector.indicator(@costs.size, path), variance = 0.0
@@ -58,10 +75,8 @@ pub fn Fit.evidence(self, path: [Size]) -> F64 {
   if is_spanned { 1.0 / variance } else { 0.0 }
 }
 
-// Whether any trip has taken this step. Rotations leave the weights of other steps at exactly 0.
-pub fn Fit.has_seen(self, step: Size) -> Bool {
-  @equations.any(equation => equation.weights[step] != 0.0)
-}
+// Whether any trip has taken this step.
+pub fn Fit.has_seen(self, step: Size) -> Bool { step < @is_seen.size and @is_seen[step] }
 
 // Of all the costs that fit best, those with the least sum of squares, as a pseudoinverse gives.
 // They favor no step over one that it can't be told from, which makes them the ones to show people.
@@ -76,6 +91,10 @@ pub fn Fit.smallest_costs(self) -> List<F64> {
   }
 
   projected
+}
+
+spec fn Equation.has_size(self, step_count: Int) -> Bool {
+  @weights.size == step_count and @pivot < step_count
 }
 
 // Rotates this equation with a trip's, so that the trip is left with no weight on the pivot.
