@@ -56,8 +56,9 @@ pub type Learner {
   claim @fit.costs.size == @network.steps.size
   claim @explorer.paths.size <= @network.steps.size
   claim every path in @explorer.paths { @network.dag.is_open_path(@is_open, path) }
-  claim every other: List<Size> {
-    if @network.dag.is_open_path(@is_open, other) { @explorer.paths.size > 0 }
+  claim spanner.covers(@network.dag, @is_open, @explorer.paths)
+  claim every at, path in @explorer.paths {
+    @explorer.is_unsure_of(at) or every step in path { @fit.has_seen(step) }
   }
   claim every method { identical(@network, old @network) }
   claim every pub method except [close, reopen] { @is_open == old @is_open }
@@ -125,6 +126,13 @@ pub fn Learner.next_path(edit self) -> Suggestion? {
     if @is_open_path(other) {
       result is some(next)
         and (next.is_exploring or @estimated_total(next.path) <= @estimated_total(other))
+    }
+  }
+
+  // Outside exploration, no path wins or loses by a step that nothing is known about.
+  claim every other: List<Text> {
+    if result is some(next) and not next.is_exploring and @is_open_path(other) {
+      every name in other { @was_taken(name) }
     }
   }
 

@@ -28,6 +28,66 @@ pub fn spanning_paths(graph: Dag, is_open: [Bool]) -> List<List<Size>> {
 
   claim result.size <= graph.links.size
   claim every path in result { graph.is_open_path(is_open, path) }
+  claim covers(graph, is_open, result)
+
+  // Paths that span the others take every step that those do, but no proof can follow the swaps'
+  // rounding. A step that was left out would never be explored, and would count as costing nothing.
+  paths = pick_paths(graph, is_open)
+  if leaves_out_a_step(graph, is_open, paths) { panic("the exploring set leaves out a step") }
+  paths
+}
+
+// Whether each step of every open path is on one of these paths.
+pub spec fn covers(graph: Dag, is_open: [Bool], paths: [List<Size>]) -> Bool {
+  every other: List<Size> {
+    if graph.is_open_path(is_open, other) {
+      every step in other {
+        any path in paths { path.has(step) }
+      }
+    }
+  }
+}
+
+fn leaves_out_a_step(graph: Dag, is_open: [Bool], paths: [List<Size>]) -> Bool {
+  require is_open.size == graph.links.size
+
+  claim result == not covers(graph, is_open, paths)
+
+  var costs = List<Cost>.filled(graph.links.size, -1.0)
+  for at, path in paths {
+    invariant costs.size == graph.links.size
+    invariant every step in 0..costs.size {
+      costs[step] == if paths[..at].any(done => done.has(step)) { 0.0 } else { -1.0 }
+    }
+
+    for count, step in path {
+      invariant costs.size == graph.links.size
+      invariant every i in 0..costs.size {
+        costs[i]
+          == if paths[..at].any(done => done.has(i)) or path[..count].has(i) { 0.0 } else { -1.0 }
+      }
+
+      costs[step] = 0.0
+    }
+  }
+
+  lowest = graph.cheapest_path(is_open, costs) else return false
+  prove every other: List<Size> {
+    if graph.is_open_path(is_open, other) {
+      (dag.sum_along(costs, other) < 0.0) == any step in other { costs[step] < 0.0 }
+    }
+  } by {
+    nothing_cancels_out(costs, other)
+  }
+
+  total_cost(costs, lowest) < 0.0
+}
+
+fn pick_paths(graph: Dag, is_open: [Bool]) -> List<List<Size>> {
+  require is_open.size == graph.links.size
+
+  claim result.size <= graph.links.size
+  claim every path in result { graph.is_open_path(is_open, path) }
   claim every other: List<Size> {
     if graph.is_open_path(is_open, other) { result.size > 0 }
   }

@@ -12,6 +12,15 @@ test "there's nothing to explore if every path is closed" {
   expect spanning_paths(stages(2, 2), [true, true, false, false]).is_empty()
 }
 
+test "the last check notices a step that's left out, unless no open path takes it" {
+  graph = stages(2, 2)
+  expect not leaves_out_a_step(graph, [true, true, true, true], [[0, 2], [1, 3]])
+  expect leaves_out_a_step(graph, [true, true, true, true], [[0, 2], [1, 2]])
+  expect not leaves_out_a_step(graph, [true, true, true, false], [[0, 2], [1, 2]])
+  expect leaves_out_a_step(graph, [true, false, true, false], [])
+  expect not leaves_out_a_step(graph, [true, true, false, false], [])
+}
+
 test "the paths are open, span every open path, and have none to spare" (seed: u32) {
   var rng = random.new(seed)
   graph = random_dag(edit rng)

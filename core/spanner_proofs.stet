@@ -1,4 +1,4 @@
-// Why `spanning_paths` finds a path if there is one: until it does, each slot still stands for its
+// Why `pick_paths` finds a path if there is one: until it does, each slot still stands for its
 // own step alone, so the slot of any open path's first step gets filled. Nothing here is compiled.
 part of spanner
 
@@ -24,4 +24,20 @@ proof fn only_one_step_counts(costs: [Cost], own: Size, path: [Size]) {
   claim if path.has(own) and costs[own] == -1.0 { dag.sum_along(costs, path) <= -1.0 }
 
   if path.size > 0 { only_one_step_counts(costs, own, path[1..]) }
+}
+
+proof fn nothing_cancels_out(costs: [Cost], path: [Size]) {
+  require every step in path {
+    step < costs.size and (costs[step] == 0.0 or costs[step] == -1.0)
+  }
+
+  decreases path.size
+
+  claim if any step in path { costs[step] < 0.0 } {
+    dag.sum_along(costs, path) <= -1.0
+  } else {
+    dag.sum_along(costs, path) == 0.0
+  }
+
+  if path.size > 0 { nothing_cancels_out(costs, path[1..]) }
 }
