@@ -8,7 +8,7 @@
 ## Rules that must always hold
 1. Every suggestion is a connected path from start to finish that avoids closed steps.
 2. I get a suggestion whenever there is such a path.
-3. Outside exploration, no open path has a lower estimated total than the one I'm given.
+3. Outside exploration, every open path has an estimate, and none is lower than that of the one I'm given.
 4. The exploring set spans every open path, and never holds more paths than the graph has steps.
 5. Estimates are the least-squares fit of all that I've reported, and a path that my reports say too little about gets no estimate.
 6. Steps are listed together exactly when they were on the same trips.

@@ -129,6 +129,15 @@ pub fn Learner.next_path(edit self) -> Suggestion? {
     }
   }
 
+  // Outside exploration, `estimate` answers for every open path, and bears the suggestion out.
+  claim every other: List<Text> {
+    if result is some(next) and not next.is_exploring and @is_open_path(other) {
+      @estimate(next.path) is some(best)
+        and @estimate(other) is some(rival)
+        and best.total <= rival.total
+    }
+  }
+
   // Outside exploration, no path wins or loses by a step that nothing is known about.
   claim every other: List<Text> {
     if result is some(next) and not next.is_exploring and @is_open_path(other) {
@@ -195,10 +204,23 @@ pub fn Learner.estimate(self, path: [Text]) -> Estimate? fails PathError {
     identical(estimate.total, @estimated_total(path)) and every name in path { @was_taken(name) }
   }
 
+  claim if succeeds {
+    (result is not none) == (@is_spanned(path) or (@explorer.is_sure() and @is_open_path(path)))
+  }
+
+  claim if succeeds and @is_spanned(path) {
+    result is some(estimate) and identical(estimate.evidence, @evidence_on(path))
+  }
+
   steps = @network.path_of(path)
-  evidence = @fit.evidence(steps)
-  if evidence == 0.0 { return none }
-  Estimate { total: dag.total_cost(@fit.costs, steps), evidence }
+  proof network.names_and_numbers_agree(@network, path)
+
+  // The exploring set's totals fix those of all open paths. The fit alone can miss that, since a
+  // sum of paths that are each within its margin for rounding may be outside it.
+  is_explored = @explorer.is_sure() and steps.all(step => @is_open[step])
+  support = @fit.support(steps)
+  if not (support.is_spanned or is_explored) { return none }
+  Estimate { total: dag.total_cost(@fit.costs, steps), evidence: support.evidence }
 }
 
 // Returns the least-squares cost of each step that some trip has taken. Where many fits are equally
@@ -330,6 +352,11 @@ pub spec fn Learner.estimated_total(self, path: [Text]) -> F64 {
 pub spec fn Learner.is_in_exploring_set(self, path: [Text]) -> Bool {
   (every name in path { @network.has_step(name) })
     and any known in @explorer.paths { known == @network.numbered(path) }
+}
+
+// Whether the fit finds that this path is a weighted sum of those that were reported.
+pub spec fn Learner.is_spanned(self, path: [Text]) -> Bool {
+  @fit.support(@network.numbered(path)).is_spanned
 }
 
 pub spec fn Learner.evidence_on(self, path: [Text]) -> F64 {

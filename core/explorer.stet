@@ -58,6 +58,9 @@ pub fn Explorer.next(edit self, fit: Fit) -> List<Size>? {
   @paths[at]
 }
 
+// Whether every path of the set has been found to have enough evidence.
+pub fn Explorer.is_sure(self) -> Bool { @unsure.is_empty() }
+
 // Evidence only grows, so a path that has enough leaves the queue for good. One that hasn't goes to
 // the back, so that trips which are under way together take different paths.
 fn Explorer.next_unsure(edit self, fit: Fit) -> Size? {
@@ -106,8 +109,6 @@ pub spec fn Explorer.is_unsure_of(self, at: Int) -> Bool { @unsure.items().has(a
 pub spec fn Explorer.is_unsure_of_all(self) -> Bool {
   every at in 0..@paths.size { @is_unsure_of(at) }
 }
-
-pub spec fn Explorer.is_sure(self) -> Bool { @unsure.size == 0 }
 
 // The margin is written out, so that a change to `rounding_margin` can't change the rule with it.
 pub spec fn Explorer.lacks_evidence(self, fit: Fit, at: Int) -> Bool {

@@ -58,7 +58,20 @@ pub fn Fit.evidence(self, path: [Size]) -> F64 {
   claim never panics
   claim result == 0.0 or every step in path { @has_seen(step) }
 
-  if not path.all(step => @has_seen(step)) { return 0.0 }
+  support = @support(path)
+  if support.is_spanned { support.evidence } else { 0.0 }
+}
+
+// If the trips don't span a path, `evidence` is only for the part of it that they do.
+pub data Support { is_spanned: Bool, evidence: F64 }
+
+pub fn Fit.support(self, path: [Size]) -> Support {
+  claim never panics
+  claim if result.is_spanned {
+    every step in path { @has_seen(step) }
+  }
+
+  if not path.all(step => @has_seen(step)) { return Support { is_spanned: false, evidence: 0.0 } }
 
   // Write the path as a mix of the equations. Their totals have independent errors, each as large
   // as one trip's, so the variance of the mix is the sum of the squares of their shares.
@@ -72,7 +85,7 @@ pub fn Fit.evidence(self, path: [Size]) -> F64 {
 
   // The margin is wider than in `add`, so that a path which was reported always counts as spanned.
   is_spanned = weights.all(weight => weight.abs() <= 10.0 * negligible_weight)
-  if is_spanned { 1.0 / variance } else { 0.0 }
+  Support { is_spanned, evidence: 1.0 / variance }
 }
 
 // Whether any trip has taken this step.

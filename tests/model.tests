@@ -87,6 +87,10 @@ test "every rule holds as trips overlap and steps close and reopen" (seed: u32) 
         expect exploring_set.has(path) and to_explore.has(next.path)
       } else {
         expect open.all(other => learner.expected_total(path) <= learner.expected_total(other))
+
+        // Here `estimate` trusts the exploring set, so check that the trips span the open paths.
+        taken = Set.of(trips.map(trip => trip.path)).keys()
+        expect rank(size, taken + open) == rank(size, taken)
       }
 
       under_way.push(path)
