@@ -248,7 +248,38 @@ pub fn Learner.step_costs(self) -> List<StepCost> {
 // Lists the steps that the totals can't tell apart, in groups that have been on exactly the same
 // trips. Steps that no trip has taken make one such group.
 pub fn Learner.inseparable_steps(self) -> List<List<Text>> {
-  @groups.list().map(group => @network.names_of(group))
+  claim every group in result {
+    group.size > 1 and every name in group { @network.has_step(name) }
+  }
+
+  claim every a, first in @network.steps {
+    every b, second in @network.steps {
+      if a != b {
+        @groups.are_together(a, b)
+          == any group in result { group.has(first.name) and group.has(second.name) }
+      }
+    }
+  }
+
+  // No step is listed twice, in one group or in two.
+  claim every j, group in result {
+    (every k in 0..group.size { not group[..k].has(group[k]) }) and every i in 0..j {
+      every name in group { not result[i].has(name) }
+    }
+  }
+
+  numbered = @groups.list()
+  named = numbered.map(group => @network.names_of(group))
+  prove every at, group in numbered {
+    named[at].size == group.size
+      and every k in 0..group.size { named[at][k] == @network.steps[group[k]].name }
+  }
+
+  prove every at, group in numbered {
+    every number, step in @network.steps { named[at].has(step.name) == group.has(number) }
+  }
+
+  named
 }
 
 // The paths that exploration takes. Their totals fix the total of every open path.
