@@ -116,6 +116,11 @@ fn expect_fit(learner: Learner, size: Size, every_path: [List<Size>], trips: [Tr
   }
 
   taken = trips.map(trip => trip.path)
+  for each in learner.step_costs() {
+    alone = numbered([each.step])
+    expect each.is_determined == (rank(size, taken + [alone]) == rank(size, taken))
+  }
+
   costs = Map.of(learner.step_costs(), each => (each.step, each.cost))
   for path in every_path {
     estimate = learner.estimate(named(path))

@@ -2,6 +2,7 @@
 import routes { Learner, Options, Step }
 
 const stage_count = 44
+const history_size = 20 * stage_count
 
 // Each stage has a step a and a step b. This path takes b in the given stages.
 fn turning_at(turns: [Int]) -> List<Text> {
@@ -25,8 +26,9 @@ fn nearly_informed() -> Learner {
   }
 
   var learner = Learner.new("0", "{stage_count}", steps, Options { keeps_exploring: false })
-  for _ in 0..20 {
-    for path in paths { learner.report(path, true_total(path)) }
+  for trip in 0..history_size {
+    path = paths[trip % paths.size]
+    learner.report(path, true_total(path))
   }
 
   learner
@@ -36,6 +38,13 @@ fn true_total(path: [Text]) -> F64 {
   path.sum(step => if step.starts_with("a") { 2.0 } else { 1.0 })
 }
 
+test "a path that misses being spanned by ten millionths or more has no estimate" {
+  learner = nearly_informed()
+
+  // The open cost has a weight of 1 in the last pair of stages, and 2^-16 in the sixth.
+  for stage in 10..stage_count { expect learner.estimate(turning_at([stage])) is none }
+}
+
 test "every open path has an estimate once exploring ends, even on the edge of being spanned" {
   set_time_limit(120s)
   var learner = nearly_informed()
@@ -43,11 +52,11 @@ test "every open path has an estimate once exploring ends, even on the edge of b
   learner.close(List.filled_by(stage_count - choice_count, i => "b{choice_count + i}"))
 
   // Each path of the set needs one trip at most.
-  var has_explored = false
+  var trip_count = history_size
   for _ in learner.exploring_set() {
     if learner.next_path() is some(next) and next.is_exploring {
       learner.report(next.path, true_total(next.path))
-      has_explored = true
+      trip_count += 1
     }
   }
 
@@ -60,9 +69,10 @@ test "every open path has an estimate once exploring ends, even on the edge of b
     path = turning_at(stages.filter(stage => ((choices >> stage) & 1) == 1))
     expect learner.estimate(path) is some(estimate)
       and estimate.total.is_near(true_total(path), 1e-4)
-      and estimate.evidence > 0.0
+      and 0.0 < estimate.evidence <= F64(trip_count)
   }
 
   // A closed path gets no benefit of the doubt, so it takes a new trip to fix the open cost.
-  expect (learner.estimate(turning_at([stage_count - 1])) is not none) == has_explored
+  expect (learner.estimate(turning_at([stage_count - 1])) is not none)
+    == (trip_count > history_size)
 }
