@@ -400,6 +400,7 @@ proof fn open_paths_agree(learner: Learner) {
       learner.network.dag.is_open_path(learner.is_open, learner.network.numbered(path))
     }
   } by {
+    // A step is open by name just when it is by number, so only the connections need a reason.
     network.names_and_numbers_agree(learner.network, path)
   }
 }

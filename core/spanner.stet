@@ -55,20 +55,11 @@ fn leaves_out_a_step(graph: Dag, is_open: [Bool], paths: [List<Size>]) -> Bool {
 
   var costs = List<Cost>.filled(graph.links.size, -1.0)
   for at, path in paths {
-    invariant costs.size == graph.links.size
     invariant every step in 0..costs.size {
       costs[step] == if paths[..at].any(done => done.has(step)) { 0.0 } else { -1.0 }
     }
 
-    for count, step in path {
-      invariant costs.size == graph.links.size
-      invariant every i in 0..costs.size {
-        costs[i]
-          == if paths[..at].any(done => done.has(i)) or path[..count].has(i) { 0.0 } else { -1.0 }
-      }
-
-      costs[step] = 0.0
-    }
+    for step in path { costs[step] = 0.0 }
   }
 
   lowest = graph.cheapest_path(is_open, costs) else return false
