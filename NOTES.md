@@ -13,11 +13,15 @@
 5. Estimates are the least-squares fit of all that I've reported, and a path that my reports say too little about gets no estimate.
 6. Steps are listed together exactly when they were on the same trips.
 7. A call that's refused changes nothing.
+8. An exploring suggestion is in the exploring set, and either lacks `min_trips` of evidence or is a revisit that's due.
+9. Closing and reopening steps never lowers `min_trips`, ends the revisits or starts their count again.
 
 ## Other rules
 - A step that's on no path from start to finish is accepted, and never suggested. A cycle is refused even if no trip could reach it, and so is a start that's also the finish.
 - Totals may be negative. The limit of ±1e100 only keeps the fit's sums from overflowing.
 - A trip may be reported after one of its steps has closed, and `estimate` answers for closed paths too.
+- An open path that's on the very edge of being spanned may gain an estimate when `next_path` finds that exploration is over, and lose it from a `close` or `reopen` until it finds that again.
+- Revisits are counted by suggestions, and not by reports. The round is the number of revisits so far divided by the size of the current set, so it can move either way when the set changes.
 - Closing a closed step or reopening an open one does nothing. Closing the last open path is allowed.
 - The steps that no trip has taken are listed as one inseparable group, and have no fitted cost.
 - Where many step costs fit equally well, `step_costs` gives those with the least sum of squares, so inseparable steps share their cost evenly.

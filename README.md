@@ -73,17 +73,33 @@ Memory, and the time for a trip, grow with the square of the number of steps, an
 
 ## What's proved
 These hold for every call that returns.
+
+**Suggestions**
 - Every suggestion is a connected path from start to finish that avoids closed steps, and there's a suggestion whenever there's such a path.
-- Outside exploration, no open path has a lower estimated total than the suggestion. That's the total that `estimate` returns, to the last bit.
-- The exploring set holds only open paths, and never more of them than the graph has steps.
+- Outside exploration, `estimate` answers for every open path, and none has a lower total than the suggestion, to the last bit. That holds because `estimate` trusts the exploring set by then. That the trips really fix those totals is only tested.
+- An exploring suggestion is in the exploring set. Either it has less than `min_trips` of evidence, or it's a revisit.
+- After `new`, and after each change to which steps are open, it explores until it has found `min_trips` of evidence on every path of the set, to within a millionth of a trip. Working out the evidence is only tested.
+- After that, it explores just when a revisit is due. That's after k trips on the best path in round k, or never if `keeps_exploring` is off. No `close`, `reopen` or `report` changes the options or the count toward revisits.
+- The exploring set holds only open paths, at least one if there are any, and never more than the graph has steps.
+
+**What's learned**
+- `estimate` answers just for the paths that the fit finds to be spanned, and for all open paths once the set has its evidence. Finding which are spanned is only tested.
+- `step_costs` lists just the steps that some trip has taken.
+- `inseparable_steps` lists two steps together exactly when each trip has taken both or neither. It lists no step twice, and none alone.
+
+**Changes**
 - `close` and `reopen` change which steps are open exactly as you ask, and `next_path` and `report` don't change that.
 - `report` accepts exactly the paths with a total in range, and no other call changes the fit or the groups. A refused `report`, `close` or `reopen` changes nothing.
-- Two steps stay in one group exactly as long as each trip takes both or neither. Listing the groups is only tested.
 
-**Checked at run time:** `new` checks that its numbering of places and steps matches your description, and each fitted cost is checked to be finite.
+**Checked at run time,** with a panic if it's ever false:
+- The exploring set takes every step that's on an open path. Given that, it's proved that no path with an untried step has an estimate, and that exploration goes on while an open path has one. So an untried step never counts as costing nothing.
+- `new`'s numbering of places and steps matches your description.
+- Each fitted cost is finite.
 
 **Only tested,** mostly on random networks against a list of every path and trip:
-- The estimates and step costs are the least-squares ones, and a path has an estimate just when the trips span it. These use floats, so a path that differs from a spanned one by less than about a millionth counts as spanned.
-- The exploring set spans the open paths, with weights within ±2.
-- When it explores, and that the first exploration ends.
+- The estimates, their evidence and the step costs are the least-squares ones. A path has an estimate just when the trips span it, and a step's cost is determined just when they fix it.
+- Those use floats, so a path that differs from a spanned one by less than about a millionth counts as spanned. Once the exploring set has its evidence, so does any open path, which may add up several such differences.
+- The exploring set spans the open paths, with weights within ±2, and has none to spare.
+- A path's evidence grows with its trips, so the first exploration ends.
+- The order in which the set's paths are explored and revisited.
 - Which networks `new` refuses.
