@@ -1,5 +1,6 @@
 // Histories in which one pattern of choices slides along a long network, a stage at a time. Each
 // trip is so like the last that a small error in the fit can be multiplied at every stage.
+import random
 import routes { Learner, Step }
 
 // Each stage has a step a and a step b.
@@ -40,4 +41,23 @@ test "a path that was reported keeps its estimate as a pattern slides along the 
   for path in paths { learner.report(path, true_total(path)) }
 
   expect paths.count(path => learner.estimate(path) is none) == 0
+}
+
+// No path here is a mix of the others, so each one's estimate rests on its own trips alone.
+test "whatever pattern slides, each path's estimate is just what was reported" (seed: u32) {
+  set_time_limit(120s)
+  var rng = random.new(seed), learner = two_lanes(240)
+  turns = rng.sample(List.filled_by(12, turn => turn), rng.between(4, 8))
+  paths = sliding(240, turns)
+  for path in paths { learner.report(path, true_total(path)) }
+
+  for path in rng.sample(paths, 10) {
+    for trip_count in 1..=2 {
+      expect learner.estimate(path) is some(estimate)
+        and estimate.total.is_near(true_total(path), 1e-9)
+        and estimate.evidence.is_near(F64(trip_count), 1e-9)
+
+      learner.report(path, true_total(path))
+    }
+  }
 }
