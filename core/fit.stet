@@ -40,16 +40,44 @@ pub fn Fit.add(edit self, path: [Size], total: F64) {
 
   for step in path { @is_seen[step] = true }
 
-  var weights = vector.indicator(@costs.size, path), rest = total
-  for edit equation in @equations { equation.absorb(edit weights, edit rest) }
-
-  // If no weight is left, the trip's path is a mix of earlier ones, and `rest` is just its noise.
-  if weights.find_max_by(weight => weight.abs()) is some(pivot)
-      and weights[pivot].abs() > negligible_weight {
-    @equations.push(Equation { pivot, weights, total: rest })
+  if @fold_in(vector.indicator(@costs.size, path), total) and @find_poor_pivot() is some(at) {
+    // Folding an equation in again moves its pivot to the step that it most depends on.
+    poor = @equations.remove(at)
+    _ = @fold_in(poor.weights, poor.total)
   }
 
   @costs = solve(@equations, @costs.size)
+}
+
+// Rotates an equation into the triangle, and returns whether the triangle gained one.
+fn Fit.fold_in(edit self, take weights: List<F64>, total: F64) -> Bool {
+  require weights.size == @costs.size
+
+  claim @is_seen == old @is_seen and identical(@costs, old @costs)
+
+  var rest = total
+  for edit equation in @equations { equation.absorb(edit weights, edit rest) }
+
+  // If no weight is left, it was a mix of the others, and `rest` is just its noise.
+  pivot = weights.find_max_by(weight => weight.abs()) else return false
+  if weights[pivot].abs() <= negligible_weight { return false }
+  @equations.push(Equation { pivot, weights, total: rest })
+  true
+}
+
+// A pivot is poor if its cost has to move far to make up for a small change in those that aren't
+// pivots, since rounding is multiplied as much. Each new equation can double that, so along a chain
+// of them it would soon swamp `negligible_weight`. Returns the position of the worst such equation.
+fn Fit.find_poor_pivot(self) -> Size? {
+  claim if result is some(at) { at < @equations.size }
+
+  // Move every cost by up to 1, too unevenly to cancel out, and have the pivots make up for it.
+  var moves = List.filled_by(@costs.size, step => F64(step).cos())
+  for equation in reverse @equations { equation.settle(edit moves, 0.0) }
+
+  // To pass this, it has to move more than twice as far as some step that would be a better pivot.
+  worst = try @equations.find_max_by(equation => moves[equation.pivot].abs())
+  if moves[@equations[worst].pivot].abs() > 2.0 * F64(moves.size) { worst } else { none }
 }
 
 // How much the trips say about the total of some steps, as the number of trips over just those
@@ -122,14 +150,16 @@ fn Equation.absorb(edit self, edit weights: [F64], edit total: F64) {
   weights[@pivot] = 0.0
 }
 
+// Changes the pivot's cost so that the weights times the costs come to `total`.
+fn Equation.settle(self, edit costs: [F64], total: F64) {
+  costs[@pivot] += (total - math.dot(@weights, costs)) / @weights[@pivot]
+}
+
 fn solve(equations: [Equation], step_count: Size) -> List<Cost> {
   claim result.size == step_count
 
   var costs = List.filled(step_count, 0.0)
-  for equation in reverse equations {
-    unexplained = equation.total - math.dot(equation.weights, costs)
-    costs[equation.pivot] = unexplained / equation.weights[equation.pivot]
-  }
+  for equation in reverse equations { equation.settle(edit costs, equation.total) }
 
   costs.map(cost => Cost(cost))
 }
