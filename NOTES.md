@@ -1,16 +1,18 @@
 # Notes
 
 ## Open questions about the spec
-- **Which steps can't the totals tell apart?** We list the groups of steps that were on exactly the same reported trips. The spec could also mean every step whose own cost the totals don't fix, but that's nearly all of them: adding 5 to every gateway and taking 5 from every relay changes no total. So that's a flag beside each fitted cost.
+- **What should a failed trip count as?** Today the caller closes a step, or makes up a total. With one of nine servers down and a timeout reported for it, 26 of 100 networks were still on a slower path after 200,000 trips. If nothing is reported, the failing path can get every trip. A call for failures could keep them out of the fit and rest the path, but needs a rule for how long.
+- **Should a total far beyond the others be refused or capped?** Any total within ±1e100 is accepted. In README.md's example, report 1e18 for the first trip and close `old`: rounding then has north > new suggested, at an estimate of 0.4, after 9,900 totals of 30. A cap would stop that, but the spec gives no scale for one.
+- **Which steps can't the totals tell apart?** We list the groups of steps that were on exactly the same reported trips. The spec could also mean every step whose own cost the totals don't fix, but that's nearly all of them: adding 5 to every gateway and taking 5 from every relay changes no total. So that's a flag beside each fitted cost. It could also mean two choices that the trips don't compare, such as gateways that have never shared a backend. Those aren't listed, and until exploration ends `step_costs` can rank them wrongly.
 - **When does exploration end?** One unlucky trip could hide the best path for good, so by default it only gets rarer. An option ends it once the exploring set is known.
-- **Can costs change over time?** We take it that they don't. An old trip counts as much as a new one.
+- **Can costs change over time?** We take it that they don't. An old trip counts as much as a new one, so a path that was best for 100,000 trips and then slows down can be suggested for as many again.
 
 ## Rules that must always hold
 1. Every suggestion is a connected path from start to finish that avoids closed steps.
 2. I get a suggestion whenever there is such a path.
 3. Outside exploration, every open path has an estimate, and none is lower than that of the one I'm given.
 4. The exploring set spans every open path, and never holds more paths than the graph has steps.
-5. Estimates are the least-squares fit of all that I've reported, and a path that my reports say too little about gets no estimate.
+5. Estimates are the least-squares fit of all that I've reported, to within the rounding of my largest total, and a path that my reports say too little about gets no estimate.
 6. Steps are listed together exactly when they were on the same trips.
 7. A call that's refused changes nothing.
 8. An exploring suggestion is in the exploring set, and either lacks `min_trips` of evidence or is a revisit that's due.
@@ -22,8 +24,9 @@
 - A trip may be reported after one of its steps has closed, and `estimate` answers for closed paths too.
 - An open path that's on the very edge of being spanned may gain an estimate when `next_path` finds that exploration is over, and lose it from a `close` or `reopen` until it finds that again.
 - Revisits are counted by suggestions, and not by reports. The round is the number of revisits so far divided by the size of the current set, so it can move either way when the set changes.
+- Closing or reopening one step can pick a wholly new exploring set, and each of its paths may need new trips, even if it has an estimate.
 - Closing a closed step or reopening an open one does nothing. Closing the last open path is allowed.
-- The steps that no trip has taken are listed as one inseparable group, and have no fitted cost.
+- The steps that no trip has taken have no fitted cost, and are listed as one inseparable group if there are several.
 - Where many step costs fit equally well, `step_costs` gives those with the least sum of squares, so inseparable steps share their cost evenly.
 - `step_costs` and each inseparable group list steps in the order of travel, and not in the order that they were given.
 - Among paths with the same estimated total, any one may be suggested. The same calls always get the same one.

@@ -50,9 +50,11 @@ A step leads from one place to another, and the steps may not form a cycle. A pa
 | `step_costs()` | Returns the fitted cost of each step that has been taken, and whether the totals determine it. |
 | `exploring_set()` | Returns the paths that exploration takes. |
 
-**Report a failed trip too,** as your timeout for instance, or close the step that failed. A path that's never reported is suggested again and again, since nothing is known about it. Totals are averaged, so a penalty far above any real total takes a long time to wear off.
+**Close a step that's down.** If a path of the exploring set never gets a total, it's soon the only one that's suggested. If you can't tell which step failed, report your timeout. But a timeout isn't a sum of step costs, so a step that keeps failing skews the others, and the Learner may settle on a slower path.
 
-**A single step's cost is rarely determined,** even if it's in no group. Adding 5 to every gateway and taking 5 from every relay changes no total. Rely on totals, and on differences such as that between two gateways.
+**Keep a penalty near your real totals.** Totals are averaged, so a large one takes a long time to wear off. Rounding also spreads about 1e-16 of it to other paths, even once its step is closed, so one total of 1e18 can ruin estimates of 30.
+
+**A single step's cost is rarely determined,** even if it's in no group. Adding 5 to every gateway and taking 5 from every relay changes no total. To compare two gateways, compare the `estimate`s of two paths that differ only there. The difference between their `step_costs` only means something if there are two such estimates.
 
 A Learner is a plain value that does no input or output and uses no random numbers. To use one from several tasks, keep it in a shared type.
 
@@ -62,7 +64,7 @@ The exploring set is a smallest set of open paths of which every open path is a 
 Its paths are suggested in turn until each has `min_trips` trips' worth of evidence (1 by default). After that you get the path with the lowest estimated total, apart from revisits to the set that get rarer: with d paths in it, n trips include about √(2nd). `Options { min_trips: 20, keeps_exploring: false }` explores harder at first, and makes no revisits.
 
 ## Speed
-Memory, and the time for a trip, grow with the square of the number of steps, and not with the number of paths or trips. `new`, `close`, `reopen`, the first `next_path` after those two, and `step_costs` grow with its cube at worst. These times are from bench/main.stet:
+Memory, and the time for a trip, grow with the square of the number of steps, and not with the number of paths or trips. `new`, `close`, `reopen`, the first `next_path` after those two, and `step_costs` grow with its cube at worst. These times are from bench/main.stet, whose paths have four steps:
 
 | Steps | `next_path` and `report` | `new` | `step_costs` |
 |-:|-:|-:|-:|
@@ -70,6 +72,8 @@ Memory, and the time for a trip, grow with the square of the number of steps, an
 | 220 | 17 µs | 1 ms | 2 ms |
 | 840 | 0.3 ms | 15 ms | 0.2 s |
 | 2,112 | 7 ms | 0.1 s | 9 s |
+
+Long paths make `new`, `close` and `reopen` slower: with 2,000 steps in 400 stages, each takes about 3 s.
 
 ## What's proved
 These hold for every call that returns.
@@ -83,7 +87,7 @@ These hold for every call that returns.
 - The exploring set holds only open paths, at least one if there are any, and never more than the graph has steps.
 
 **What's learned**
-- `estimate` answers just for the paths that the fit finds to be spanned, and for all open paths once the set has its evidence. Finding which are spanned is only tested.
+- `estimate` answers for a path just when the fit finds that the trips span it, or the path is open and the exploring set has its evidence. Finding which paths are spanned is only tested.
 - `step_costs` lists just the steps that some trip has taken.
 - `inseparable_steps` lists two steps together exactly when each trip has taken both or neither. It lists no step twice, and none alone.
 

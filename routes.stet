@@ -40,8 +40,7 @@ pub data Estimate { total: F64, evidence: F64 }
 
 // A step's fitted cost. `is_determined` says whether the totals allow only that one, which is rare:
 // adding 5 to every step into a place and taking 5 from every step out of it changes no total.
-// Otherwise, rely only on sums along paths, and on differences between ways from one place to
-// another.
+// Otherwise, rely only on sums along paths that have an estimate, and on differences between those.
 pub data StepCost { step: Text, cost: F64, is_determined: Bool }
 
 pub type Learner {
