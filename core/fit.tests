@@ -72,6 +72,36 @@ test "one trip isn't drowned by many on another path" {
   expect total_cost(fit.costs, [1, 3]).is_near(5.0, 1e-8)
 }
 
+// Stands in for reporting these trips again and again, since billions would take too long. Each
+// trip may round a weight by up to 1e-16 of it. When the same path is taken every time, those
+// errors go the same way, and add up.
+fn aged(step_count: Size, trips: [Trip], rounds: Size, edit rng: random.Rng) -> Fit {
+  var fit = fitted(step_count, trips)
+  scale = F64(rounds).sqrt()
+  drift = 1e-16 * F64(rounds * trips.size)
+  for edit equation in fit.equations {
+    equation.total *= scale
+    for edit weight in equation.weights {
+      weight *= scale * (1.0 + drift * (2.0 * rng.float() - 1.0))
+    }
+  }
+
+  fit
+}
+
+test "after billions of trips, rounding isn't taken for a new kind of path" {
+  var rng = random.new(each(0..5))
+  trips = [
+    Trip { path: [0, 2], total: 40.0 },
+    Trip { path: [1, 2], total: 34.0 },
+    Trip { path: [0, 3], total: 30.0 },
+  ]
+
+  var fit = aged(4, trips, 2_000_000_000, edit rng)
+  fit.add([1, 3], 25.0)
+  expect fit.smallest_costs().map(cost => cost.to_fixed(2)) == ["19.00", "13.00", "21.00", "11.00"]
+}
+
 // A path through stages of two steps each, which takes the second step in the given stages.
 fn turning_at(stage_count: Size, turns: [Int]) -> List<Size> {
   List.filled_by(stage_count, stage => 2 * stage + Int(turns.has(stage)))
