@@ -102,6 +102,28 @@ test "after billions of trips, rounding isn't taken for a new kind of path" {
   expect fit.smallest_costs().map(cost => cost.to_fixed(2)) == ["19.00", "13.00", "21.00", "11.00"]
 }
 
+test "at any age, a fit knows just what its trips span, and goes on learning" (seed: u32) {
+  set_time_limit(120s)
+  var rng = random.new(seed)
+  graph = random_dag(edit rng)
+  size = graph.links.size
+  paths = open_paths(graph, List.filled(size, true))
+  early = random_trips(edit rng, paths)
+  late = random_trips(edit rng, paths)
+  var fit = aged(size, early, 10.pow(rng.between(0, 10)), edit rng)
+  var taken = early.map(trip => trip.path)
+  for trip in late {
+    fit.add(trip.path, trip.total)
+    taken.push(trip.path)
+    for steps in rng.sample(paths, 5) + [[rng.below(size)]] {
+      expect (fit.evidence(steps) > 0.0) == (rank(size, taken + [steps]) == rank(size, taken))
+    }
+
+    // The totals are in the hundreds.
+    expect fit.smallest_costs().all(cost => cost.abs() < 10_000.0)
+  }
+}
+
 // A path through stages of two steps each, which takes the second step in the given stages.
 fn turning_at(stage_count: Size, turns: [Int]) -> List<Size> {
   List.filled_by(stage_count, stage => 2 * stage + Int(turns.has(stage)))
