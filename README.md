@@ -102,7 +102,8 @@ These hold for every call that returns.
 
 **Only tested,** mostly on random networks against a list of every path and trip:
 - The estimates, their evidence and the step costs are the least-squares ones. A path has an estimate just when the trips span it, and a step's cost is determined just when they fix it.
-- Those use floats, so a path that differs from a spanned one by less than about a millionth counts as spanned. Once the exploring set has its evidence, so does any open path, which may add up several such differences.
+- Those use floats, so a path that differs from a spanned one by less than about a millionth counts as spanned. After ten million trips that margin grows with the rounding, up to a thousandth. Once the exploring set has its evidence, any open path counts as spanned, and may add up several such differences.
+- That the fit survives billions of trips is tested by adding their rounding by hand.
 - The exploring set spans the open paths, with weights within ±2, and has none to spare.
 - A path's evidence grows with its trips, so the first exploration ends.
 - The order in which the set's paths are explored and revisited.

@@ -7,17 +7,18 @@ import math
 import ./dag { Cost }
 import ./vector
 
-// Rounding leaves weights of about 1e-16 where there should be none, and that grows with the square
-// root of the number of trips. A weight that comes from a new kind of path is far above this.
-const negligible_weight = 1e-7
-
 // Says that `weights` times the steps' costs is `total`. It settles the cost of the step `pivot`,
 // which has no weight in any later equation.
 type Equation { pivot: Size, weights: List<F64>, total: F64 }
 
 // Many lists of costs fit equally well, and agree on each path that the trips span. `costs` is the
 // quickest of them to find, which has 0 for each step that isn't a pivot.
-pub type Fit { equations: List<Equation>, is_seen: List<Bool>, pub readonly costs: List<Cost> }
+pub type Fit {
+  equations: List<Equation>,
+  is_seen: List<Bool>,
+  trip_count: Size = 0,
+  pub readonly costs: List<Cost>,
+}
   claim @is_seen.size == @costs.size
   claim every equation in @equations { equation.has_size(@costs.size) }
 
@@ -39,6 +40,7 @@ pub fn Fit.add(edit self, path: [Size], total: F64) {
   }
 
   for step in path { @is_seen[step] = true }
+  @trip_count += 1
 
   if @fold_in(vector.indicator(@costs.size, path), total) and @find_poor_pivot() is some(at) {
     // Folding an equation in again moves its pivot to the step that it most depends on.
@@ -48,6 +50,11 @@ pub fn Fit.add(edit self, path: [Size], total: F64) {
 
   @costs = solve(@equations, @costs.size)
 }
+
+// Rounding leaves weights where there should be none. Each trip can add about 1e-16 to them, and if
+// most trips take one path, those errors add up. A weight that comes from a new kind of path is far
+// above even the upper limit.
+fn Fit.negligible_weight(self) -> F64 { (1e-14 * F64(@trip_count)).clamp(1e-7, 1e-4) }
 
 // Rotates an equation into the triangle, and returns whether the triangle gained one.
 fn Fit.fold_in(edit self, take weights: List<F64>, total: F64) -> Bool {
@@ -60,7 +67,7 @@ fn Fit.fold_in(edit self, take weights: List<F64>, total: F64) -> Bool {
 
   // If no weight is left, it was a mix of the others, and `rest` is just its noise.
   pivot = weights.find_max_by(weight => weight.abs()) else return false
-  if weights[pivot].abs() <= negligible_weight { return false }
+  if weights[pivot].abs() <= @negligible_weight() { return false }
   @equations.push(Equation { pivot, weights, total: rest })
   true
 }
@@ -112,7 +119,8 @@ pub fn Fit.support(self, path: [Size]) -> Support {
   }
 
   // The margin is wider than in `add`, so that a path which was reported always counts as spanned.
-  is_spanned = weights.all(weight => weight.abs() <= 10.0 * negligible_weight)
+  margin = 10.0 * @negligible_weight()
+  is_spanned = weights.all(weight => weight.abs() <= margin)
   Support { is_spanned, evidence: 1.0 / variance }
 }
 

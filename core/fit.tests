@@ -78,7 +78,8 @@ test "one trip isn't drowned by many on another path" {
 fn aged(step_count: Size, trips: [Trip], rounds: Size, edit rng: random.Rng) -> Fit {
   var fit = fitted(step_count, trips)
   scale = F64(rounds).sqrt()
-  drift = 1e-16 * F64(rounds * trips.size)
+  fit.trip_count *= rounds
+  drift = 1e-16 * F64(fit.trip_count)
   for edit equation in fit.equations {
     equation.total *= scale
     for edit weight in equation.weights {
