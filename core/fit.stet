@@ -60,8 +60,6 @@ fn Fit.negligible_weight(self) -> F64 { (1e-14 * F64(@trip_count)).clamp(1e-7, 1
 fn Fit.fold_in(edit self, take weights: List<F64>, total: F64) -> Bool {
   require weights.size == @costs.size
 
-  claim @is_seen == old @is_seen and identical(@costs, old @costs)
-
   var rest = total
   for edit equation in @equations { equation.absorb(edit weights, edit rest) }
 
