@@ -1,0 +1,36 @@
+// Totals at the limit and beyond it, on README.md's network.
+import routes { BadTotal, Learner, Step }
+
+fn two_by_two() -> Learner {
+  steps = [
+    Step { name: "north", from: "client", to: "hub" },
+    Step { name: "south", from: "client", to: "hub" },
+    Step { name: "old", from: "hub", to: "done" },
+    Step { name: "new", from: "hub", to: "done" },
+  ]
+  Learner.new("client", "done", steps)
+}
+
+fn true_total(path: [Text]) -> F64 {
+  (if path.has("south") { 4.0 } else { 10.0 }) + (if path.has("new") { 20.0 } else { 30.0 })
+}
+
+// Closes `old`, makes trips with their true totals, and checks what's learned of the other paths.
+fn expect_recovery(take learner: Learner, trip_count: Int, tolerance: F64) {
+  learner.close(["old"])
+  for _ in 0..trip_count {
+    next = learner.next_path() else panic("some path is open")
+    expect next.is_exploring or next.path == ["south", "new"]
+    learner.report(next.path, true_total(next.path))
+  }
+
+  expect learner.estimate(["north", "new"]) is some(north) and north.total.is_near(30.0, tolerance)
+  expect learner.estimate(["south", "new"]) is some(south) and south.total.is_near(24.0, tolerance)
+}
+
+test "a clock's nanoseconds are refused as a total, and spoil nothing" {
+  var learner = two_by_two()
+  expect learner.next_path() is some(first) and first.path == ["north", "old"]
+  expect learner.report(["north", "old"], 1e18) fails BadTotal { .. }
+  expect_recovery(learner, 10_000, 1e-6)
+}
