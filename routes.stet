@@ -170,7 +170,8 @@ pub fn Learner.next_path(edit self) -> Suggestion? {
 // Records a trip's total. It may have taken any path from the start to the finish, whether or not
 // that was suggested, and even if one of its steps has been closed since.
 pub fn Learner.report(edit self, path: [Text], total: F64) fails PathError | BadTotal {
-  claim succeeds == (@network.is_path(path) and total.abs() <= max_total)
+  // The limit is written out, so that a change to `max_total` can't change the rule with it.
+  claim succeeds == (@network.is_path(path) and -1e12 <= total <= 1e12)
   claim if fails { identical(self, old self) }
   claim if succeeds {
     every a, first in @network.steps {

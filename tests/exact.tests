@@ -1,0 +1,108 @@
+// Compares a Learner's estimates with the exact least-squares fit, when one total is huge.
+import big { Integer }
+import random
+import routes { Learner, Step }
+import ../core/dag { Dag }
+import ../core/samples { open_paths, random_dag, stages }
+
+// `count` trips that took the same path, and had the same total. That's a whole number.
+data Run { path: List<Size>, total: F64, count: Int = 1 }
+
+// Each step costs its numerator divided by `denominator`.
+data ExactFit { numerators: List<Integer>, denominator: Integer }
+
+// Solves the normal equations in whole numbers, by Bareiss's elimination. Each step has a row, with
+// the number of trips that it shared with each step, and then the sum of its trips' totals.
+fn ExactFit.new(step_count: Size, runs: [Run]) -> ExactFit {
+  var rows = List.filled(step_count, List.filled(step_count + 1, Integer.from_int(0)))
+  for run in runs {
+    total = Integer.from_float(run.total) else panic("totals are finite")
+    for a in run.path {
+      for b in run.path { rows[a][b] = rows[a][b].add_int(run.count) }
+      rows[a][step_count] = rows[a][step_count].add(total.mul_int(run.count))
+    }
+  }
+
+  var denominator = Integer.from_int(1)
+  for step in 0..step_count {
+    pivot_row = rows[step]
+    pivot = pivot_row[step]
+    if pivot.is_zero() { continue }
+    for at, edit row in rows {
+      if at == step { continue }
+      row = List.filled_by(row.size, i => {
+        mixed = row[i].mul(pivot).sub(pivot_row[i].mul(row[step]))
+        mixed.div_rem_floor(denominator)?.quotient else panic("no pivot is 0")
+      })
+    }
+
+    denominator = pivot
+  }
+
+  ExactFit { numerators: rows.map(row => row[step_count]), denominator }
+}
+
+fn ExactFit.total(self, path: [Size]) -> F64 {
+  var sum = Integer.from_int(0)
+  for step in path { sum = sum.add(@numerators[step]) }
+  sum.divide_to_float(@denominator) else panic("totals are finite")
+}
+
+fn named(path: [Size]) -> List<Text> { path.map(step => "{step}") }
+
+// Reports the runs, and checks each of these paths against the fit of those that were accepted.
+fn expect_exact_fit(graph: Dag, paths: [List<Size>], runs: [Run]) {
+  steps = List.filled_by(graph.links.size, i => Step {
+    name: "{i}",
+    from: "{graph.links[i].from}",
+    to: "{graph.links[i].to}",
+  })
+
+  var learner = Learner.new("{graph.start}", "{graph.finish}", steps), accepted = List<Run>()
+  for run in runs {
+    names = named(run.path)
+    {
+      for _ in 0..run.count { learner.report(names, run.total) }
+    } catch _ {
+      expect run.total.abs() > 1e12
+      continue
+    }
+
+    accepted.push(run)
+  }
+
+  exact = ExactFit.new(steps.size, accepted)
+  for path in paths {
+    if learner.estimate(named(path)) is some(estimate) {
+      expect (estimate.total - exact.total(path)).abs() <= 0.01
+    } else {
+      expect accepted.all(run => run.path != path)
+    }
+  }
+}
+
+fn ordinary_graph(edit rng: random.Rng) -> Dag {
+  if rng.chance(0.5) { random_dag(edit rng) } else { stages(rng.between(2, 5), rng.between(2, 3)) }
+}
+
+// Up to 20 trips with totals below 100, and somewhere among them, one with a total of ±`huge`.
+fn runs_with_outlier(edit rng: random.Rng, paths: [List<Size>], huge: F64) -> List<Run> {
+  var runs = List<Run>()
+  for _ in 0..rng.between(2, 21) {
+    runs.push(Run { path: paths[rng.below(paths.size)], total: F64(rng.below(100)) })
+  }
+
+  runs[rng.below(runs.size)].total = if rng.chance(0.5) { huge } else { -huge }
+  runs
+}
+
+test "no total that's accepted moves an estimate 0.01 from the exact fit" (seed: u32) {
+  set_time_limit(120s)
+  var rng = random.new(seed)
+  graph = ordinary_graph(edit rng)
+  paths = open_paths(graph, List.filled(graph.links.size, true))
+  if paths.is_empty() { return }
+
+  huge = rng.choice([1e6, 1e12, 1e12, 1e12, 1e14, 1e16, 1e18, 1e100]) else panic("it has choices")
+  expect_exact_fit(graph, paths, runs_with_outlier(edit rng, paths, huge))
+}
