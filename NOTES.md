@@ -2,7 +2,6 @@
 
 ## Open questions about the spec
 - **What should a failed trip count as?** Today the caller closes a step, or makes up a total. With one of nine servers down and a timeout reported for it, 26 of 100 networks were still on a slower path after 200,000 trips. If nothing is reported, the failing path can get every trip. A call for failures could keep them out of the fit and rest the path, but needs a rule for how long.
-- **Should a total far beyond the others be refused or capped?** Any total within ±1e100 is accepted. In README.md's example, report 1e18 for the first trip and close `old`: rounding then has north > new suggested, at an estimate of 0.4, after 9,900 totals of 30. A cap would stop that, but the spec gives no scale for one.
 - **Which steps can't the totals tell apart?** We list the groups of steps that were on exactly the same reported trips. The spec could also mean every step whose own cost the totals don't fix, but that's nearly all of them: adding 5 to every gateway and taking 5 from every relay changes no total. So that's a flag beside each fitted cost. It could also mean two choices that the trips don't compare, such as gateways that have never shared a backend. Those aren't listed, and until exploration ends `step_costs` can rank them wrongly.
 - **When does exploration end?** One unlucky trip could hide the best path for good, so by default it only gets rarer. An option ends it once the exploring set is known.
 - **Can costs change over time?** We take it that they don't. An old trip counts as much as a new one, so a path that was best for 100,000 trips and then slows down can be suggested for as many again.
@@ -12,15 +11,16 @@
 2. I get a suggestion whenever there is such a path.
 3. Outside exploration, every open path has an estimate, and none is lower than that of the one I'm given.
 4. The exploring set spans every open path, and never holds more paths than the graph has steps.
-5. Estimates are the least-squares fit of all that I've reported, to within the rounding of my largest total, and a path that my reports say too little about gets no estimate.
+5. Estimates are the least-squares fit of all that I've reported, and no total that's accepted lets rounding spoil the others. On an ordinary network, one total at the limit leaves every estimate within 0.01 of the exact fit.
 6. Steps are listed together exactly when they were on the same trips.
 7. A call that's refused changes nothing.
 8. An exploring suggestion is in the exploring set, and either lacks `min_trips` of evidence or is a revisit that's due.
 9. Closing and reopening steps never lowers `min_trips`, ends the revisits or starts their count again.
+10. A total is accepted just when it's a number within ±1e12 and its path is a path.
+11. A path that my reports say too little about gets no estimate, by the margins that README.md gives, however many trips I've reported.
 
 ## Other rules
 - A step that's on no path from start to finish is accepted, and never suggested. A cycle is refused even if no trip could reach it, and so is a start that's also the finish.
-- Totals may be negative. The limit of ±1e100 only keeps the fit's sums from overflowing.
 - A trip may be reported after one of its steps has closed, and `estimate` answers for closed paths too.
 - An open path that's on the very edge of being spanned may gain an estimate when `next_path` finds that exploration is over, and lose it from a `close` or `reopen` until it finds that again.
 - Revisits are counted by suggestions, and not by reports. The round is the number of revisits so far divided by the size of the current set, so it can move either way when the set changes.

@@ -43,7 +43,7 @@ A step leads from one place to another, and the steps may not form a cycle. A pa
 |-|-|
 | `Learner.new(start, finish, steps, options)` | Fails if two steps share a name, or there's a cycle, or no path. The options may be left out. |
 | `next_path()` | Returns a path and whether it's exploring, or none if every path is closed. Trips may overlap. |
-| `report(path, total)` | Records a trip along any path, suggested or not. Fails if that isn't a path, or the total isn't a number within ±1e100. |
+| `report(path, total)` | Records a trip along any path, suggested or not. Fails if that isn't a path, or the total isn't a number from -1e12 to 1e12. |
 | `close(steps)`, `reopen(steps)` | Keep steps out of suggestions, and let them back in. What was learned is kept. |
 | `estimate(path)` | Returns a path's estimated total and how many trips' worth of evidence is behind it, or none if the totals leave it open. |
 | `inseparable_steps()` | Lists the steps that the totals can't tell apart, in groups that were on exactly the same trips. |
@@ -52,7 +52,9 @@ A step leads from one place to another, and the steps may not form a cycle. A pa
 
 **Close a step that's down.** If a path of the exploring set never gets a total, it's soon the only one that's suggested. If you can't tell which step failed, report your timeout. But a timeout isn't a sum of step costs, so a step that keeps failing skews the others, and the Learner may settle on a slower path.
 
-**Keep a penalty near your real totals.** Totals are averaged, so a large one takes a long time to wear off. Rounding also spreads about 1e-16 of it to other paths, even once its step is closed, so one total of 1e18 can ruin estimates of 30.
+**Keep a penalty near your real totals.** Totals are averaged, so a large one takes a long time to wear off.
+
+**Totals go from -1e12 to 1e12,** both included. Any other is refused as a `BadTotal`, and nothing is capped or rescaled. Larger totals need a coarser unit: 1e12 nanoseconds is under 17 minutes. The limit is there because rounding spreads a little of each total to other paths, even once its step is closed.
 
 **A single step's cost is rarely determined,** even if it's in no group. Adding 5 to every gateway and taking 5 from every relay changes no total. To compare two gateways, compare the `estimate`s of two paths that differ only there. The difference between their `step_costs` only means something if there are two such estimates.
 
@@ -93,7 +95,7 @@ These hold for every call that returns.
 
 **Changes**
 - `close` and `reopen` change which steps are open exactly as you ask, and `next_path` and `report` don't change that.
-- `report` accepts exactly the paths with a total in range, and no other call changes the fit or the groups. A refused `report`, `close` or `reopen` changes nothing.
+- `report` accepts exactly the paths with a total from -1e12 to 1e12, and no other call changes the fit or the groups. A refused `report`, `close` or `reopen` changes nothing.
 
 **Checked at run time,** with a panic if it's ever false:
 - The exploring set takes every step that's on an open path. Given that, it's proved that no path with an untried step has an estimate, and that exploration goes on while an open path has one. So an untried step never counts as costing nothing.

@@ -19,8 +19,9 @@ pub type TripCount = explorer.TripCount
 pub type NetworkError = network.NetworkError
 pub type PathError = network.PathError
 
-// Totals have to stay far enough below the largest F64 that the fit's sums can't overflow.
-pub const max_total = 1e100
+// Rounding spreads a little of each total to other paths, so a larger one could spoil their
+// estimates.
+pub const max_total = 1e12
 
 // A total that's NaN, infinite, or farther from 0 than `max_total`.
 pub data BadTotal { total: F64 }

@@ -99,14 +99,16 @@ test "trips that are under way together explore different paths, and may end in 
 
 test "a bad report is refused, and changes nothing" {
   var learner = shop()
-  total = each(F64.nan(), F64.infinity(), -F64.infinity(), 1.1e100, -1.1e100)
+  sign = each(1.0, -1.0)
+  total = sign * each(F64.nan(), F64.infinity(), 1.1e100, F64(1e12).nextafter(2e12))
   expect learner.report(["cache"], total) fails BadTotal { .. }
   expect learner.report(["north"], 1.0) fails PathError.unfinished("hub")
   expect learner.estimate(["north"]) fails :unfinished("hub")
   expect learner.estimate(["cache"]) is none
 }
 
-expect "{BadTotal { total: F64.nan() }}" == "a total has to be from -1e+100 to 1e+100, and not NaN"
+expect "{BadTotal { total: F64.nan() }}"
+  == "a total has to be from -1000000000000 to 1000000000000, and not NaN"
 
 test "totals may be negative, tiny or huge" {
   var learner = shop()

@@ -34,3 +34,36 @@ test "a clock's nanoseconds are refused as a total, and spoil nothing" {
   expect learner.report(["north", "old"], 1e18) fails BadTotal { .. }
   expect_recovery(learner, 10_000, 1e-6)
 }
+
+test "a total at the limit is accepted, and spoils nothing once its step is closed" {
+  var learner = two_by_two()
+  expect learner.next_path() is some(first) and first.path == ["north", "old"]
+  learner.report(["north", "old"], each(1e12, -1e12))
+  expect_recovery(learner, 10_000, 0.001)
+}
+
+test "totals beyond the limit change no estimate" {
+  var learner = two_by_two()
+  learner.report(["north", "old"], 40.0)
+  learner.report(["south", "old"], 34.0)
+  learner.report(["north", "new"], 30.0)
+  for total in [1_000_000_000_001.0, -1_000_000_000_001.0, 1.8e12, 1e100] {
+    expect learner.report(["south", "new"], total) fails BadTotal { .. }
+  }
+
+  expect learner.estimate(["south", "new"]) is some(estimate)
+    and estimate.total.is_near(24.0, 1e-9)
+    and estimate.evidence.is_near(1.0 / 3.0, 1e-9)
+}
+
+test "a total beyond the limit tells no steps apart" {
+  var learner = two_by_two()
+  learner.report(["north", "old"], 40.0)
+  learner.report(["south", "new"], 24.0)
+  expect learner.inseparable_steps() == [["north", "old"], ["south", "new"]]
+  expect learner.estimate(["north", "new"]) is none
+
+  expect learner.report(["north", "new"], 1e13) fails BadTotal { .. }
+  expect learner.inseparable_steps() == [["north", "old"], ["south", "new"]]
+  expect learner.estimate(["north", "new"]) is none
+}
