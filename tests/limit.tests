@@ -67,3 +67,23 @@ test "a total beyond the limit tells no steps apart" {
   expect learner.inseparable_steps() == [["north", "old"], ["south", "new"]]
   expect learner.estimate(["north", "new"]) is none
 }
+
+// The two gateways differ by 6 with `old`, and by about 1e12 with `new`. Least squares shares that
+// conflict among the four paths, each in inverse proportion to its trips.
+test "the rounding from a total at the limit doesn't grow with the trips" {
+  set_time_limit(120s)
+  var learner = two_by_two()
+  trip_count = each(1_000, 100_000, 1_000_000)
+  learner.report(["north", "old"], 40.0)
+  learner.report(["south", "old"], 34.0)
+  learner.report(["north", "new"], 30.0)
+  learner.report(["south", "new"], 1e12)
+  for _ in 1..trip_count { learner.report(["south", "old"], 34.0) }
+
+  share = (1e12 - 24.0) / (3.0 + 1.0 / F64(trip_count))
+  expect learner.estimate(["north", "old"]) is some(north)
+    and (north.total - (40.0 - share)).abs() <= 0.01
+
+  expect learner.estimate(["south", "old"]) is some(south)
+    and (south.total - (34.0 + share / F64(trip_count))).abs() <= 0.01
+}
