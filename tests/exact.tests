@@ -106,3 +106,33 @@ test "no total that's accepted moves an estimate 0.01 from the exact fit" (seed:
   huge = rng.choice([1e6, 1e12, 1e12, 1e12, 1e14, 1e16, 1e18, 1e100]) else panic("it has choices")
   expect_exact_fit(graph, paths, runs_with_outlier(edit rng, paths, huge))
 }
+
+// As in real use, where nearly every trip takes the best path. Leaves the huge total as one trip.
+fn repeat_some(edit rng: random.Rng, edit runs: [Run], trip_count: Int) {
+  for _ in 0..3 {
+    edit run = runs[rng.below(runs.size)]
+    if run.total.abs() < 100.0 { run.count += trip_count / 3 }
+  }
+}
+
+test "a total at the limit spoils nothing, whatever trips come before and after it" (seed: u32) {
+  set_time_limit(120s)
+  var rng = random.new(seed)
+  graph = ordinary_graph(edit rng)
+  paths = open_paths(graph, List.filled(graph.links.size, true))
+  if paths.is_empty() { return }
+
+  var runs = runs_with_outlier(edit rng, paths, 1e12)
+  repeat_some(edit rng, edit runs, 60_000)
+  expect_exact_fit(graph, paths, runs)
+}
+
+test "a total at the limit spoils nothing in a network of twenty stages" {
+  set_time_limit(120s)
+  var rng = random.new(each(0..3))
+  paths = List.filled_by(80, _ => List.filled_by(20, stage => Size(3 * stage + rng.below(3))))
+  var runs = paths[..60].map(path => Run { path, total: F64(rng.below(100)) })
+  runs[rng.below(runs.size)].total = 1e12
+  repeat_some(edit rng, edit runs, 15_000)
+  expect_exact_fit(stages(20, 3), paths, runs)
+}
