@@ -5,11 +5,17 @@
 // the trips so far. So neither time nor memory grows with the number of trips.
 import math
 import ./dag { Cost }
-import ./vector
+import ./vector { Rotation }
 
 // Says that `weights` times the steps' costs is `total`. It settles the cost of the step `pivot`,
-// which has no weight in any later equation.
-type Equation { pivot: Size, weights: List<F64>, total: F64 }
+// which has no weight in any later equation. The carries are what rotations have rounded off.
+type Equation {
+  pivot: Size,
+  weights: List<F64>,
+  total: F64,
+  weight_carries: List<F64>,
+  total_carry: F64 = 0.0,
+}
 
 // Many lists of costs fit equally well, and agree on each path that the trips span. `costs` is the
 // quickest of them to find, which has 0 for each step that isn't a pivot.
@@ -51,9 +57,9 @@ pub fn Fit.add(edit self, path: [Size], total: F64) {
   @costs = solve(@equations, @costs.size)
 }
 
-// Rounding leaves weights where there should be none. Each trip can add about 1e-16 to them, and if
-// most trips take one path, those errors add up. A weight that comes from a new kind of path is far
-// above even the upper limit.
+// Rounding leaves weights where there should be none. Each trip can add about 1e-16 to them, and
+// this allows for all of that adding up, as it would without the carries. A weight that comes from
+// a new kind of path is far above even the upper limit.
 fn Fit.negligible_weight(self) -> F64 { (1e-14 * F64(@trip_count)).clamp(1e-7, 1e-4) }
 
 // Rotates an equation into the triangle, and returns whether the triangle gained one.
@@ -66,7 +72,8 @@ fn Fit.fold_in(edit self, take weights: List<F64>, total: F64) -> Bool {
   // If no weight is left, it was a mix of the others, and `rest` is just its noise.
   pivot = weights.find_max_by(weight => weight.abs()) else return false
   if weights[pivot].abs() <= @negligible_weight() { return false }
-  @equations.push(Equation { pivot, weights, total: rest })
+  weight_carries = List.filled(weights.size, 0.0)
+  @equations.push(Equation { pivot, weights, total: rest, weight_carries })
   true
 }
 
@@ -148,11 +155,9 @@ spec fn Equation.has_size(self, step_count: Int) -> Bool {
 fn Equation.absorb(edit self, edit weights: [F64], edit total: F64) {
   if weights[@pivot] == 0.0 { return }
 
-  length = @weights[@pivot].hypot(weights[@pivot])
-  cos = @weights[@pivot] / length
-  sin = weights[@pivot] / length
-  vector.rotate(edit @weights, edit weights, cos, sin)
-  (@total, total) = (cos * @total + sin * total, cos * total - sin * @total)
+  rotation = Rotation.clearing(@weights[@pivot], weights[@pivot])
+  rotation.apply_to_all(edit @weights, edit @weight_carries, edit weights)
+  rotation.apply(edit @total, edit @total_carry, edit total)
   weights[@pivot] = 0.0
 }
 

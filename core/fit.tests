@@ -73,8 +73,8 @@ test "one trip isn't drowned by many on another path" {
 }
 
 // Stands in for reporting these trips again and again, since billions would take too long. Each
-// trip may round a weight by up to 1e-16 of it. When the same path is taken every time, those
-// errors go the same way, and add up.
+// trip may round a weight by up to 1e-16 of it. This takes the worst case, in which those errors
+// all go the same way, and no carry makes up for them.
 fn aged(step_count: Size, trips: [Trip], rounds: Size, edit rng: random.Rng) -> Fit {
   var fit = fitted(step_count, trips)
   scale = F64(rounds).sqrt()
