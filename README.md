@@ -56,7 +56,7 @@ A step leads from one place to another, and the steps may not form a cycle. A pa
 
 **Totals go from -1e12 to 1e12,** both included. Any other is refused as a `BadTotal`, and nothing is capped or rescaled. Larger totals need a coarser unit: 1e12 nanoseconds is under 17 minutes.
 
-The limit is there because rounding spreads a little of each total to other paths, even once its step is closed. On an ordinary network, one total at the limit moves no estimate more than 0.01 from the exact fit, however many trips come before or after it. The most that we've measured is about 0.0003 on the network above, and 0.002 on those of up to 300 steps. It can be more if you pick the paths yourself, and they only just fix the other totals: with one pattern of choices sliding along 30 stages, and no other trips, it reached 9.
+The limit is there because rounding spreads a little of each total to other paths, even once its step is closed. On an ordinary network, one total at the limit moves no estimate more than 0.01 from the exact fit, however many trips come before or after it. The most that we've measured is about 0.0003 on the network above, and 0.002 on those of up to 300 steps. It can be more if you pick the paths yourself, and they only just fix the other totals: with one pattern of choices sliding along 30 stages, and no other trips, it reached 15.
 
 **A single step's cost is rarely determined,** even if it's in no group. Adding 5 to every gateway and taking 5 from every relay changes no total. To compare two gateways, compare the `estimate`s of two paths that differ only there. The difference between their `step_costs` only means something if there are two such estimates.
 

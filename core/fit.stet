@@ -153,11 +153,14 @@ spec fn Equation.has_size(self, step_count: Int) -> Bool {
 
 // Rotates this equation with a trip's, so that the trip is left with no weight on the pivot.
 fn Equation.absorb(edit self, edit weights: [F64], edit total: F64) {
-  if weights[@pivot] == 0.0 { return }
+  // A trip's weights start as 0 or 1, so one this small is within their rounding. Many that should
+  // have canceled out are, and it would take as long to rotate them as all the real ones.
+  if weights[@pivot].abs() > 1e-16 {
+    rotation = Rotation.clearing(@weights[@pivot], weights[@pivot])
+    rotation.apply_to_all(edit @weights, edit @weight_carries, edit weights)
+    rotation.apply(edit @total, edit @total_carry, edit total)
+  }
 
-  rotation = Rotation.clearing(@weights[@pivot], weights[@pivot])
-  rotation.apply_to_all(edit @weights, edit @weight_carries, edit weights)
-  rotation.apply(edit @total, edit @total_carry, edit total)
   weights[@pivot] = 0.0
 }
 
