@@ -1,6 +1,6 @@
 import random
 import ./dag { total_cost }
-import ./samples { open_paths, random_dag, rank }
+import ./samples { nearly_spanning_turns, open_paths, random_dag, rank }
 
 data Trip { path: List<Size>, total: F64 }
 
@@ -156,6 +156,18 @@ test "the fit recovers from a history that's close to singular" {
   fit = fitted(2 * stage_count, trips)
   expect fit.equations.size == stage_count + 1
   expect is_least_squares(fit.costs, trips, 1e-5)
+}
+
+// The margin is about a millionth until ten million trips, and never more than a thousandth. The
+// path that turns in just one stage misses being spanned by 2^-19 from stage 4, and 2^-9 from 24.
+test "at any age, a path that misses being spanned by twice the margin has no evidence" {
+  (rounds, first_stage) = each((1, 4), (10_000_000 / 44, 4), (250_000_000, 24), (2_500_000_000, 24))
+
+  var rng = random.new(each(0..5))
+  paths = nearly_spanning_turns(44).map(turns => turning_at(44, turns))
+  fit = aged(88, paths.map(path => Trip { path, total: 100.0 }), rounds, edit rng)
+  for path in paths { expect fit.evidence(path) > 0.0 }
+  for stage in first_stage..44 { expect fit.evidence(turning_at(44, [stage])) == 0.0 }
 }
 
 // Gradient descent from 0 never leaves the span of the trips, so it ends at the smallest best fit.

@@ -23,6 +23,18 @@ pub fn stages(count: Size, width: Size) -> Dag {
   Dag { place_count: count + 1, start: 0, finish: count, links }
 }
 
+// Paths through stages of two steps each, as the stages in which each takes the second step. They
+// leave one cost open. Its weight is 1 in the last pair of stages, and halves in each earlier pair.
+pub fn nearly_spanning_turns(stage_count: Size) -> List<List<Int>> {
+  var paths: List<List<Int>> = [[], [0]]
+  for first in 0..stage_count - 2 by 2 {
+    paths.push([first, first + 1, first + 2])
+    paths.push([first, first + 1, first + 3])
+  }
+
+  paths
+}
+
 pub fn open_paths(graph: Dag, is_open: [Bool]) -> List<List<Size>> {
   paths_from(graph, is_open, graph.start)
 }

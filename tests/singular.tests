@@ -1,5 +1,6 @@
 // A history of trips that comes within rounding of fixing some totals, without quite fixing them.
 import routes { Learner, Options, Step }
+import ../core/samples { nearly_spanning_turns }
 
 const stage_count = 44
 const history_size = 20 * stage_count
@@ -11,7 +12,7 @@ fn turning_at(turns: [Int]) -> List<Text> {
 
 // One cost is left open by these trips. It weighs half as much in each earlier pair of stages, and
 // about a millionth in the first ones, which is where the fit draws its line.
-fn nearly_informed() -> Learner {
+fn nearly_informed(trip_count: Int = history_size) -> Learner {
   var steps = List<Step>()
   for stage in 0..stage_count {
     for name in ["a{stage}", "b{stage}"] {
@@ -19,14 +20,9 @@ fn nearly_informed() -> Learner {
     }
   }
 
-  var paths: List<List<Text>> = [turning_at([]), turning_at([0])]
-  for first in 0..stage_count - 2 by 2 {
-    paths.push(turning_at([first, first + 1, first + 2]))
-    paths.push(turning_at([first, first + 1, first + 3]))
-  }
-
+  paths = nearly_spanning_turns(stage_count).map(turns => turning_at(turns))
   var learner = Learner.new("0", "{stage_count}", steps, Options { keeps_exploring: false })
-  for trip in 0..history_size {
+  for trip in 0..trip_count {
     path = paths[trip % paths.size]
     learner.report(path, true_total(path))
   }
@@ -39,7 +35,8 @@ fn true_total(path: [Text]) -> F64 {
 }
 
 test "a path that misses being spanned by ten millionths or more has no estimate" {
-  learner = nearly_informed()
+  set_time_limit(120s)
+  learner = nearly_informed(each(history_size, 1_000_000))
 
   // The open cost has a weight of 1 in the last pair of stages, and 2^-16 in the sixth.
   for stage in 10..stage_count { expect learner.estimate(turning_at([stage])) is none }
