@@ -1,10 +1,7 @@
 # Notes
 
 ## Open questions about the spec
-- **What should a failed trip count as?** Today the caller closes a step, or makes up a total. With one of nine servers down and a timeout reported for it, 26 of 100 networks were still on a slower path after 200,000 trips. If nothing is reported, the failing path can get every trip. A call for failures could keep them out of the fit and rest the path, but needs a rule for how long.
-- **Which steps can't the totals tell apart?** We list the groups of steps that were on exactly the same reported trips. The spec could also mean every step whose own cost the totals don't fix, but that's nearly all of them: adding 5 to every gateway and taking 5 from every relay changes no total. So that's a flag beside each fitted cost. It could also mean two choices that the trips don't compare, such as gateways that have never shared a backend. Those aren't listed, and until exploration ends `step_costs` can rank them wrongly.
-- **When does exploration end?** One unlucky trip could hide the best path for good, so by default it only gets rarer. An option ends it once the exploring set is known.
-- **Can costs change over time?** We take it that they don't. An old trip counts as much as a new one, so a path that was best for 100,000 trips and then slows down can be suggested for as many again.
+- **What's an ordinary network, in rule 5?** We take it to be one of up to a few hundred steps, with trips that the Learner suggests or that are picked at random. Hand-picked paths that only just fix the other totals multiply the rounding past 0.01, as README.md says. Their exact fit can put other paths far beyond 1e14, where an F64 can't hold a hundredth.
 
 ## Rules that must always hold
 1. Every suggestion is a connected path from start to finish that avoids closed steps.
@@ -20,6 +17,9 @@
 11. A path that my reports say too little about gets no estimate, by the margins that README.md gives, however many trips I've reported.
 
 ## Other rules
+- Costs are taken to be steady, so an old trip counts as much as a new one.
+- `report` takes every total as a real one, including a timeout. A trip that's never reported teaches nothing.
+- Two choices that no trips compare, such as gateways that have never shared a backend, aren't listed as inseparable.
 - A step that's on no path from start to finish is accepted, and never suggested. A cycle is refused even if no trip could reach it, and so is a start that's also the finish.
 - A trip may be reported after one of its steps has closed, and `estimate` answers for closed paths too.
 - An open path that's on the very edge of being spanned may gain an estimate when `next_path` finds that exploration is over, and lose it from a `close` or `reopen` until it finds that again.

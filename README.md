@@ -52,7 +52,7 @@ A step leads from one place to another, and the steps may not form a cycle. A pa
 
 **Close a step that's down.** If a path of the exploring set never gets a total, it's soon the only one that's suggested. If you can't tell which step failed, report your timeout. But a timeout isn't a sum of step costs, so a step that keeps failing skews the others, and the Learner may settle on a slower path.
 
-**Keep a penalty near your real totals.** Totals are averaged, so a large one takes a long time to wear off.
+**Keep a penalty near your real totals.** Totals are averaged, so a large one takes a long time to wear off. Closing its step doesn't take it out of the fit, where it can still skew the paths that it was compared with.
 
 **Totals go from -1e12 to 1e12,** both included. Any other is refused as a `BadTotal`, and nothing is capped or rescaled. Larger totals need a coarser unit: 1e12 nanoseconds is under 17 minutes.
 
@@ -108,7 +108,7 @@ These hold for every call that returns.
 - The estimates, their evidence and the step costs are the least-squares ones. A path has an estimate just when the trips span it, and a step's cost is determined just when they fix it.
 - One total at the limit leaves them within 0.01 of a fit in exact arithmetic. The tests go up to 60 steps, and on the network above, to a million trips.
 - Those use floats, so a path that differs from a spanned one by less than about a millionth counts as spanned. After ten million trips that margin grows with the trips, up to a thousandth. Once the exploring set has its evidence, any open path counts as spanned, and may add up several such differences.
-- That the fit survives billions of trips is tested by adding their rounding by hand.
+- Those margins, and that the fit survives billions of trips, are tested past a million trips by adding their rounding by hand.
 - The exploring set spans the open paths, with weights within ±2, and has none to spare.
 - A path's evidence grows with its trips, so the first exploration ends.
 - The order in which the set's paths are explored and revisited.
