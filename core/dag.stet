@@ -107,3 +107,22 @@ fn Dag.best_onward(self, is_open: [Bool], costs: [Cost]) -> List<Onward?> {
 
   best
 }
+
+// Says of each step whether some open path takes it.
+pub fn Dag.steps_on_paths(self, is_open: [Bool]) -> List<Bool> {
+  require is_open.size == @links.size
+
+  claim result.size == @links.size
+
+  best = @best_onward(is_open, @links.map(_ => 0.0))
+  var is_reached = List.filled(@place_count, false), is_on_path = List.filled(@links.size, false)
+  is_reached[@start] = true
+  for step, link in @links {
+    if is_open[step] and is_reached[link.from] and best[link.to] is not none {
+      is_on_path[step] = true
+      is_reached[link.to] = true
+    }
+  }
+
+  is_on_path
+}

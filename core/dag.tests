@@ -23,3 +23,12 @@ test "no path is cheaper than the one that's found" (seed: u32) {
     expect paths.all(path => total_cost(costs, best) <= total_cost(costs, path))
   }
 }
+
+test "a step is on a path just when an open path takes it" (seed: u32) {
+  var rng = random.new(seed)
+  graph = random_dag(edit rng)
+  is_open = graph.links.map(_ => rng.chance(0.85))
+  paths = open_paths(graph, is_open)
+  expect graph.steps_on_paths(is_open)
+    == List.filled_by(graph.links.size, step => paths.any(path => path.has(step)))
+}
