@@ -10,6 +10,7 @@ import ./core/explorer { Explorer }
 import ./core/fit { Fit }
 import ./core/groups { Groups }
 import ./core/network { Network }
+import ./core/rests { Rests }
 import ./core/spanner
 
 // These are described where they're defined, in core/.
@@ -47,6 +48,7 @@ pub data StepCost { step: Text, cost: F64, is_determined: Bool }
 pub type Learner {
   network: Network,
   is_open: List<Bool>,
+  rests: Rests,
   explorer: Explorer,
   fit: Fit,
   groups: Groups,
@@ -110,6 +112,7 @@ pub fn Learner.new(start: Str, finish: Str, steps: [Step], options: Options = Op
   is_open = List.filled(net.steps.size, true)
   paths = spanner.spanning_paths(net.dag, is_open)
   Learner {
+    rests: Rests.new(options, is_open.size),
     explorer: Explorer.new(options, paths),
     fit: Fit.new(is_open.size),
     groups: Groups.new(is_open.size),
@@ -169,7 +172,8 @@ pub fn Learner.next_path(edit self) -> Suggestion? {
 }
 
 // Records a trip's total. It may have taken any path from the start to the finish, whether or not
-// that was suggested, and even if one of its steps has been closed since.
+// that was suggested, and even if one of its steps has been closed since. It clears the strikes of
+// its steps, and ends their rests.
 pub fn Learner.report(edit self, path: [Text], total: F64) fails PathError | BadTotal {
   // The limit is written out, so that a change to `max_total` can't change the rule with it.
   claim succeeds == (@network.is_path(path) and -1e12 <= total <= 1e12)
@@ -195,7 +199,20 @@ pub fn Learner.report(edit self, path: [Text], total: F64) fails PathError | Bad
   if not total.abs() <= max_total { fail BadTotal { total } }
   @fit.add(steps, total)
   @groups.split_by(steps)
+  @rests.clear(steps)
 }
+
+// Records that a trip failed, on any path that `report` would take. That says nothing about costs.
+// Each of its steps gets a strike, unless one of them is already resting.
+pub fn Learner.report_failure(edit self, path: [Text]) fails PathError {
+  claim succeeds == @network.is_path(path)
+  claim if fails { identical(self, old self) }
+
+  @rests.strike(@network.path_of(path))
+}
+
+// Lists the steps that are resting, closed or not, in the order of travel.
+pub fn Learner.resting_steps(self) -> List<Text> { @network.names_of(@rests.list()) }
 
 // Returns what a path is expected to cost, even if no trip has taken it, or none if the totals so
 // far leave that open.

@@ -3,7 +3,7 @@ import ./fit { Fit }
 
 pub type TripCount = Int where it >= 1
 
-// How much to explore.
+// How much to explore, and how to treat steps that fail.
 pub data Options {
   // A path of the exploring set is tried until its total is known as well as this many trips along
   // it would tell. Trips along other paths count, so far as they share its steps.
@@ -11,6 +11,8 @@ pub data Options {
   // Whether to go on revisiting the exploring set after that, more and more rarely. Without it, a
   // few unlucky trips can hide the best path for good.
   keeps_exploring: Bool = true,
+  // A step rests once it has been blamed for this many failures, with no total in between.
+  strikes_to_rest: TripCount = 3,
 }
 
 // Evidence is rounded, so that one trip can come to a hair under 1. This is a part of one trip, and

@@ -1,0 +1,81 @@
+// Failed trips on README.md's network, with revisits off.
+import routes { BadTotal, Learner, Options, PathError, Step }
+
+const no_revisits = Options { keeps_exploring: false }
+
+fn untaught(options: Options = no_revisits) -> Learner {
+  steps = [
+    Step { name: "north", from: "client", to: "hub" },
+    Step { name: "south", from: "client", to: "hub" },
+    Step { name: "old", from: "hub", to: "done" },
+    Step { name: "new", from: "hub", to: "done" },
+  ]
+  Learner.new("client", "done", steps, options)
+}
+
+fn taught(options: Options = no_revisits) -> Learner {
+  var learner = untaught(options)
+  learner.report(["north", "old"], 40.0)
+  learner.report(["south", "old"], 34.0)
+  learner.report(["north", "new"], 30.0)
+  learner
+}
+
+fn Learner.report_failures(edit self, path: [Text], count: Int) {
+  for _ in 0..count { @report_failure(path) }
+}
+
+fn with_new_resting(options: Options = no_revisits) -> Learner {
+  var learner = taught(options)
+  learner.report_failures(["south", "new"], 2)
+  expect learner.resting_steps().is_empty()
+
+  learner.report(["south", "old"], 34.0)
+  learner.report_failure(["south", "new"])
+  expect learner.resting_steps() == ["new"]
+
+  // The step that's resting explains these, so `south` gets no strike.
+  learner.report_failures(["south", "new"], 3)
+  expect learner.resting_steps() == ["new"]
+  learner
+}
+
+test "a step rests at three strikes, and what was learned about it is kept" {
+  learner = with_new_resting()
+  expect learner.estimate(["south", "new"]) is some(estimate)
+    and estimate.total.is_near(24.0, 1e-9)
+    and estimate.evidence.is_near(0.4, 1e-9)
+}
+
+test "a failure on what isn't a path is refused, and gives no strike" {
+  var learner = taught(Options { strikes_to_rest: 1 })
+  expect learner.report_failure(["north"]) fails PathError.unfinished("hub")
+  expect learner.report_failure([]) fails PathError.unfinished("client")
+  expect learner.report_failure(["north", "knew"]) fails PathError.unknown_step("knew")
+  expect learner.report_failure(["north", "south"]) fails PathError.disconnected("south")
+  expect learner.resting_steps().is_empty()
+}
+
+test "the option sets how many strikes it takes, and a closed step gets them too" {
+  strikes_to_rest = each(1, 2, 5)
+  var learner = taught(Options { strikes_to_rest })
+  if each(false, true) { learner.close(["new"]) }
+  learner.report_failures(["south", "new"], strikes_to_rest - 1)
+  expect learner.resting_steps().is_empty()
+
+  learner.report_failure(["south", "new"])
+  expect learner.resting_steps() == ["south", "new"]
+}
+
+test "a total ends its steps' rests and clears their strikes, unless it's refused" {
+  var learner = with_new_resting()
+  expect learner.report(["north", "new"], F64.nan()) fails BadTotal { .. }
+  expect learner.resting_steps() == ["new"]
+
+  learner.report(["north", "new"], 30.0)
+  expect learner.resting_steps().is_empty()
+
+  // `south` wasn't on that trip, so it still has a strike.
+  learner.report_failures(["south", "new"], 2)
+  expect learner.resting_steps() == ["south"]
+}
