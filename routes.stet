@@ -1,11 +1,13 @@
 // Learns the cheapest path through a network of stages when only each trip's total cost is seen.
 //
 // Describe the network as a list of Steps. Then, for each trip, ask a Learner for its `next_path`,
-// and `report` what that trip cost. A path is a list of the names of its steps.
+// and `report` what that trip cost, or `report_failure`. A path is a list of its steps' names.
+//
+// A path is open if it has no closed step, and usable if it has no resting step either.
 
 pub module
 
-import ./core/dag
+import ./core/dag { Dag }
 import ./core/explorer { Explorer }
 import ./core/fit { Fit }
 import ./core/groups { Groups }
@@ -33,8 +35,9 @@ BadTotal is Shown {
   }
 }
 
-// If `is_exploring` is false, no open path has a lower estimated total than this one.
-pub data Suggestion { path: List<Text>, is_exploring: Bool }
+// If `is_exploring` is false, no usable path has a lower estimated total than this one. Only a
+// retry takes a resting step, and it's marked as exploring too.
+pub data Suggestion { path: List<Text>, is_exploring: Bool, is_retry: Bool = false }
 
 // `evidence` is the number of trips along the path itself that would give as good an estimate. So
 // the standard error of `total` is that of one trip, divided by the square root of `evidence`.
@@ -49,16 +52,21 @@ pub type Learner {
   network: Network,
   is_open: List<Bool>,
   rests: Rests,
+  is_usable: List<Bool>,
   explorer: Explorer,
   fit: Fit,
   groups: Groups,
 }
   claim @is_open.size == @network.steps.size
+  claim @is_usable.size == @is_open.size
+  claim every step, is_usable in @is_usable {
+    is_usable == (@is_open[step] and not @rests.is_resting(step))
+  }
   claim @groups.step_count() == @network.steps.size
   claim @fit.costs.size == @network.steps.size
   claim @explorer.paths.size <= @network.steps.size
-  claim every path in @explorer.paths { @network.dag.is_open_path(@is_open, path) }
-  claim spanner.covers(@network.dag, @is_open, @explorer.paths)
+  claim every path in @explorer.paths { @network.dag.is_open_path(@is_usable, path) }
+  claim spanner.covers(@network.dag, @is_usable, @explorer.paths)
   claim every at, path in @explorer.paths {
     @explorer.is_unsure_of(at) or every step in path { @fit.has_seen(step) }
   }
@@ -72,9 +80,9 @@ pub type Learner {
     @explorer.revisits == old @explorer.revisits
       and @explorer.trips_since_revisit == old @explorer.trips_since_revisit
   }
-  // The set is only picked again when a step closes or reopens, and then all of it is looked at.
+  // The set is only picked again when the usable steps change, and then all of it is looked at.
   claim every pub method except [next_path] {
-    if @is_open == old @is_open {
+    if @is_usable == old @is_usable {
       identical(@explorer, old @explorer)
     } else {
       @explorer.is_unsure_of_all()
@@ -116,6 +124,7 @@ pub fn Learner.new(start: Str, finish: Str, steps: [Step], options: Options = Op
     explorer: Explorer.new(options, paths),
     fit: Fit.new(is_open.size),
     groups: Groups.new(is_open.size),
+    is_usable: is_open,
     is_open,
     network: net,
   }
@@ -161,11 +170,15 @@ pub fn Learner.next_path(edit self) -> Suggestion? {
         and @explorer.trips_since_revisit == 0)
   }
 
+  if @rests.next(@network.dag, @is_open, is_blocked: @explorer.paths.is_empty()) is some(path) {
+    return Suggestion { path: @names_of_open(path), is_exploring: true, is_retry: true }
+  }
+
   if @explorer.next(@fit) is some(path) {
     return Suggestion { path: @names_of_open(path), is_exploring: true }
   }
 
-  best = @network.dag.cheapest_path(@is_open, @fit.costs)
+  best = @network.dag.cheapest_path(@is_usable, @fit.costs)
   proof open_paths_agree(self)
 
   Suggestion { path: @names_of_open(try best), is_exploring: false }
@@ -199,7 +212,9 @@ pub fn Learner.report(edit self, path: [Text], total: F64) fails PathError | Bad
   if not total.abs() <= max_total { fail BadTotal { total } }
   @fit.add(steps, total)
   @groups.split_by(steps)
-  @rests.clear(steps)
+  if @rests.clear(steps) {
+    replan(@network.dag, @rests.usable(@is_open), edit @is_usable, edit @explorer)
+  }
 }
 
 // Records that a trip failed, on any path that `report` would take. That says nothing about costs.
@@ -208,7 +223,9 @@ pub fn Learner.report_failure(edit self, path: [Text]) fails PathError {
   claim succeeds == @network.is_path(path)
   claim if fails { identical(self, old self) }
 
-  @rests.strike(@network.path_of(path))
+  if @rests.strike(@network.path_of(path)) {
+    replan(@network.dag, @rests.usable(@is_open), edit @is_usable, edit @explorer)
+  }
 }
 
 // Lists the steps that are resting, closed or not, in the order of travel.
@@ -233,9 +250,9 @@ pub fn Learner.estimate(self, path: [Text]) -> Estimate? fails PathError {
   steps = @network.path_of(path)
   proof network.names_and_numbers_agree(@network, path)
 
-  // The exploring set's totals fix those of all open paths. The fit alone can miss that, since a
+  // The exploring set's totals fix those of all usable paths. The fit alone can miss that, since a
   // sum of paths that are each within its margin for rounding may be outside it.
-  is_explored = @explorer.is_sure() and steps.all(step => @is_open[step])
+  is_explored = @explorer.is_sure() and steps.all(step => @is_usable[step])
   support = @fit.support(steps)
   if not (support.is_spanned or is_explored) { return none }
   Estimate { total: dag.total_cost(@fit.costs, steps), evidence: support.evidence }
@@ -300,7 +317,7 @@ pub fn Learner.inseparable_steps(self) -> List<List<Text>> {
   named
 }
 
-// The paths that exploration takes. Their totals fix the total of every open path.
+// The paths that exploration takes. Their totals fix the total of every usable path.
 pub fn Learner.exploring_set(self) -> List<List<Text>> {
   claim result.size <= @network.steps.size
   claim every path in result { @is_open_path(path) }
@@ -349,8 +366,10 @@ fn Learner.set_open(edit self, names: [Text], is_open: Bool) fails PathError {
     }
   }
 
-  claim if @is_open == old @is_open {
-    identical(self, old self)
+  claim identical(@rests, old @rests)
+  claim if @is_open == old @is_open { identical(self, old self) }
+  claim if @is_usable == old @is_usable {
+    identical(@explorer, old @explorer)
   } else {
     @explorer.is_unsure_of_all()
   }
@@ -368,7 +387,20 @@ fn Learner.set_open(edit self, names: [Text], is_open: Bool) fails PathError {
     @is_open[step] = is_open
   }
 
-  @explorer.replace_paths(spanner.spanning_paths(@network.dag, @is_open))
+  replan(@network.dag, @rests.usable(@is_open), edit @is_usable, edit @explorer)
+}
+
+// Picks a new exploring set, unless the usable steps are the same, as when a resting one is closed.
+fn replan(
+  graph: Dag,
+  take now_usable: List<Bool>,
+  edit is_usable: List<Bool>,
+  edit explorer: Explorer,
+) {
+  if now_usable == is_usable { return }
+
+  explorer.replace_paths(spanner.spanning_paths(graph, now_usable))
+  is_usable = now_usable
 }
 
 fn Learner.names_of_open(self, path: [Size]) -> List<Text> {

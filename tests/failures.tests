@@ -1,5 +1,5 @@
 // Failed trips on README.md's network, with revisits off.
-import routes { BadTotal, Learner, Options, PathError, Step }
+import routes { BadTotal, Learner, Options, PathError, Step, Suggestion }
 
 const no_revisits = Options { keeps_exploring: false }
 
@@ -24,6 +24,25 @@ fn taught(options: Options = no_revisits) -> Learner {
 fn Learner.report_failures(edit self, path: [Text], count: Int) {
   for _ in 0..count { @report_failure(path) }
 }
+
+fn Learner.suggest(edit self) -> Suggestion { @next_path() else panic("some path is open") }
+
+// Runs trips in which every path through a step that's `down` fails.
+fn Learner.run(edit self, count: Size, down: [Text] = []) -> List<Suggestion> {
+  List.filled_by(count, _ => {
+    next = @suggest()
+    if next.path.any(step => down.has(step)) {
+      @report_failure(next.path)
+    } else {
+      gateway = if next.path.has("south") { 4.0 } else { 10.0 }
+      @report(next.path, gateway + if next.path.has("new") { 20.0 } else { 30.0 })
+    }
+
+    next
+  })
+}
+
+fn best(take path: List<Text>) -> Suggestion { Suggestion { path, is_exploring: false } }
 
 fn with_new_resting(options: Options = no_revisits) -> Learner {
   var learner = taught(options)
@@ -78,4 +97,32 @@ test "a total ends its steps' rests and clears their strikes, unless it's refuse
   // `south` wasn't on that trip, so it still has a strike.
   learner.report_failures(["south", "new"], 2)
   expect learner.resting_steps() == ["south"]
+}
+
+test "a resting step counts as closed, until a total ends its rest" {
+  var learner = with_new_resting()
+  expect learner.exploring_set().sorted() == [["north", "old"], ["south", "old"]]
+  expect learner.suggest() == best(["south", "old"])
+
+  learner.report(["north", "new"], 30.0)
+  expect learner.exploring_set().size == 3
+  expect learner.suggest() == best(["south", "new"])
+}
+
+test "with every path resting, each suggestion is a retry, and failures teach nothing" {
+  var learner = untaught()
+  learner.report_failures(["north", "old"], 3)
+  learner.report_failures(["south", "new"], 3)
+  expect learner.resting_steps() == ["north", "south", "old", "new"]
+  expect learner.exploring_set().is_empty()
+
+  trips = learner.run(20, down: ["north", "south"])
+  expect trips.all(trip => trip.is_retry and trip.is_exploring)
+  expect Set.of(trips.map(trip => trip.path)).size == 4
+  expect trips.all(trip => learner.estimate(trip.path) is none)
+  expect learner.step_costs().is_empty()
+  expect learner.inseparable_steps() == [["north", "south", "old", "new"]]
+
+  learner.close(["old", "new"])
+  expect learner.next_path() is none
 }
