@@ -126,3 +126,16 @@ pub fn Dag.steps_on_paths(self, is_open: [Bool]) -> List<Bool> {
 
   is_on_path
 }
+
+// Closes the steps that go around one which is on some path, so that every path left takes it. Each
+// path has just one step that leaves or skips that step's place.
+pub fn Dag.only_through(self, is_open: [Bool], step: Size) -> List<Bool> {
+  require is_open.size == @links.size, step < @links.size
+
+  claim result.size == @links.size
+
+  place = @links[step].from
+  List.filled_by(@links.size, other => {
+    is_open[other] and (other == step or not (@links[other].from <= place < @links[other].to))
+  })
+}

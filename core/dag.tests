@@ -32,3 +32,14 @@ test "a step is on a path just when an open path takes it" (seed: u32) {
   expect graph.steps_on_paths(is_open)
     == List.filled_by(graph.links.size, step => paths.any(path => path.has(step)))
 }
+
+test "the paths that are left through a step are the open ones that take it" (seed: u32) {
+  var rng = random.new(seed)
+  graph = random_dag(edit rng)
+  is_open = graph.links.map(_ => rng.chance(0.85))
+  paths = open_paths(graph, is_open)
+  for step in Set.of(paths.flat_map(path => path)) {
+    expect open_paths(graph, graph.only_through(is_open, step))
+      == paths.filter(path => path.has(step))
+  }
+}

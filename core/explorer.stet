@@ -13,6 +13,8 @@ pub data Options {
   keeps_exploring: Bool = true,
   // A step rests once it has been blamed for this many failures, with no total in between.
   strikes_to_rest: TripCount = 3,
+  // The number of suggestions between a resting step's retries starts at 1, and doubles up to this.
+  longest_wait: TripCount = 256,
 }
 
 // Evidence is rounded, so that one trip can come to a hair under 1. This is a part of one trip, and

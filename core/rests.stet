@@ -1,19 +1,31 @@
 // Keeps count of the failures that each step has been in, and rests the steps that have too many.
 // Decides when to retry those, and on which path.
 import ./dag { Dag }
-import ./explorer { Options }
+import ./explorer { Options, TripCount }
 import ./tour { Tour }
 
-type Standing = strikes(Size) | resting
+type Standing = strikes(Size) | resting(Rest)
+
+// `since` is the count of suggestions when the rest began, or after its last retry. Each rest has
+// its own tour, or steps whose retries alternate could each get the same neighbors every time.
+type Rest { since: Size, wait: TripCount = 1, tour: Tour }
+
+fn Rest.due_at(self) -> Int { @since + @wait }
 
 // `tour` is for the retries that are for no one step.
-pub type Rests { options: Options, standings: List<Standing>, tour: Tour = Tour.new(0) }
+pub type Rests {
+  options: Options,
+  standings: List<Standing>,
+  suggestions: Size = 0,
+  was_retry: Bool = false,
+  tour: Tour = Tour.new(0),
+}
 
 pub fn Rests.new(options: Options, step_count: Size) -> Rests {
   Rests { options, standings: List.filled(step_count, :strikes(0)) }
 }
 
-pub fn Rests.is_resting(self, step: Size) -> Bool { @standings.get(step) is some(:resting) }
+pub fn Rests.is_resting(self, step: Size) -> Bool { @standings.get(step) is some(:resting(_)) }
 
 pub fn Rests.list(self) -> List<Size> {
   List<Size>.filled_by(@standings.size, step => step).filter(step => @is_resting(step))
@@ -31,8 +43,11 @@ pub fn Rests.strike(edit self, path: [Size]) -> Bool {
 
   for step in path {
     :strikes(count) = @standings[step] else continue
-    is_out = count + 1 >= @options.strikes_to_rest
-    @standings[step] = if is_out { :resting } else { :strikes(count + 1) }
+    @standings[step] = if count + 1 < @options.strikes_to_rest {
+      :strikes(count + 1)
+    } else {
+      :resting(Rest { since: @suggestions, tour: Tour.new(@suggestions) })
+    }
   }
 
   @has_resting(path)
@@ -47,8 +62,49 @@ pub fn Rests.clear(edit self, path: [Size]) -> Bool {
 
 fn Rests.has_resting(self, path: [Size]) -> Bool { path.any(step => @is_resting(step)) }
 
-// Returns the path for a retry, or none if the next suggestion shouldn't be one. `is_blocked` says
-// that every open path has a resting step.
+// Counts one suggestion, if there's an open path, and returns its path if it has to be a retry.
+// `is_blocked` says that there's no usable path.
 pub fn Rests.next(edit self, graph: Dag, is_open: [Bool], is_blocked: Bool) -> List<Size>? {
-  if is_blocked { @tour.next(graph, is_open) } else { none }
+  var retry: List<Size>? = none
+  if is_blocked {
+    retry = try @tour.next(graph, is_open)
+  } else if not @was_retry and @longest_due(graph, is_open) is some(step) {
+    retry = @retry_for(graph, is_open, step)
+  }
+
+  @suggestions += 1
+  @was_retry = retry is not none
+  retry
+}
+
+// The step that's been due longest, of those that an open path takes.
+fn Rests.longest_due(self, graph: Dag, is_open: [Bool]) -> Size? {
+  var due = List<(Size, Int)>()
+  for step, standing in @standings {
+    if standing is :resting(rest) and rest.due_at() <= @suggestions {
+      due.push((step, rest.due_at()))
+    }
+  }
+
+  if due.is_empty() { return none }
+
+  is_on_path = graph.steps_on_paths(is_open)
+  due.retain(((step, _)) => is_on_path[step])
+  (step, _) = try due.min_by(((_, due_at)) => due_at)
+  step
+}
+
+// Picks a path through a resting step, and starts its next wait. With no other resting step on the
+// path, a failure can't be the fault of one that's already known to be down.
+fn Rests.retry_for(edit self, graph: Dag, is_open: [Bool], step: Size) -> List<Size> {
+  through = graph.only_through(is_open, step)
+  var alone = @usable(through)
+  alone[step] = through[step]
+
+  :resting(rest) = edit @standings[step] else panic("only a resting step is due")
+  rest.since = @suggestions + 1
+  rest.wait = min(2 * rest.wait, @options.longest_wait)
+  rest.tour.next(graph, alone)
+    else rest.tour.next(graph, through)
+    else panic("an open path takes the step")
 }

@@ -126,3 +126,100 @@ test "with every path resting, each suggestion is a retry, and failures teach no
   learner.close(["old", "new"])
   expect learner.next_path() is none
 }
+
+// Which of these suggestions are retries, counting from 1.
+fn retries_among(trips: [Suggestion]) -> List<Int> {
+  List.filled_by(trips.size, at => at + 1).filter(turn => trips[turn - 1].is_retry)
+}
+
+test "a step that's down is retried ever more rarely, and comes back once it works" {
+  var learner = with_new_resting()
+  trips = learner.run(1000, down: ["new"])
+  expect retries_among(trips) == [2, 5, 10, 19, 36, 69, 134, 263, 520, 777]
+  expect trips.all(trip => {
+    if trip.is_retry {
+      trip.is_exploring and trip.path.has("new")
+    } else {
+      trip == best(["south", "old"])
+    }
+  })
+
+  expect retries_among(learner.run(34)) == [34]
+  expect learner.resting_steps().is_empty()
+  expect learner.suggest() == best(["south", "new"])
+}
+
+test "the option sets the longest wait, which grows whether or not a retry is reported" {
+  (longest_wait, expected) = each(
+    (1, [2, 4, 6, 8, 10]),
+    (3, [2, 5, 9, 13, 17]),
+    (4, [2, 5, 10, 15, 20]),
+    (Int.max_value(), [2, 5, 10, 19, 36]),
+  )
+
+  var learner = with_new_resting(Options { keeps_exploring: false, longest_wait })
+  trips = if each(true, false) {
+    learner.run(40, down: ["new"])
+  } else {
+    List.filled_by(40, _ => learner.suggest())
+  }
+
+  expect retries_among(trips)[..5] == expected
+}
+
+test "each rest starts with a wait of 1" {
+  var learner = with_new_resting()
+  _ = learner.run(100, down: ["new"])
+  learner.report(["north", "new"], 30.0)
+  learner.report_failures(["south", "new"], 2)
+  learner.report(["south", "old"], 34.0)
+  learner.report_failure(["north", "new"])
+  expect retries_among(learner.run(10, down: ["new"])) == [2, 5, 10]
+}
+
+test "two steps that rest together are retried apart, and the good one comes back" {
+  var learner = taught()
+  learner.report_failures(["south", "new"], 3)
+  expect learner.resting_steps() == ["south", "new"]
+
+  trips = learner.run(4, down: ["new"])
+  expect trips[0] == best(["north", "old"]) and not trips[2].is_exploring
+  expect retries_among(trips) == [2, 4]
+  expect [trips[1].path, trips[3].path].sorted() == [["north", "new"], ["south", "old"]]
+  expect learner.resting_steps() == ["new"]
+}
+
+test "a closed step isn't retried, and stays closed when its rest ends" {
+  var learner = with_new_resting()
+  learner.close(["new"])
+  expect retries_among(learner.run(100, down: ["new"])).is_empty()
+  expect learner.resting_steps() == ["new"]
+
+  learner.reopen(["new"])
+  next = learner.suggest()
+  expect next.is_retry and next.path.has("new")
+
+  learner.close(["new"])
+  learner.report(["south", "new"], 24.0)
+  expect learner.resting_steps().is_empty()
+  expect learner.run(100).all(trip => trip.path == ["south", "old"])
+}
+
+test "closing and reopening a resting step doesn't restart exploration" {
+  var learner = untaught(Options { strikes_to_rest: 1, min_trips: 5 })
+  learner.report_failure(["north", "new"])
+  learner.report(["north", "old"], 40.0)
+  var left_alone = copy learner
+  for _ in 0..10 {
+    learner.close(["new"])
+    learner.reopen(["new"])
+    expect learner.suggest() == left_alone.suggest()
+  }
+}
+
+test "retries leave the revisits as they'd be with the step closed" {
+  var resting = with_new_resting(Options {}), closed = taught(Options {})
+  closed.close(["new"])
+  others = resting.run(300, down: ["new"]).filter(trip => not trip.is_retry)
+  expect others.size == 300 - 8 and others == closed.run(others.size)
+}

@@ -1,5 +1,5 @@
 // Outages in networks of several stages, with the default options.
-import routes { Learner, Step }
+import routes { Learner, Step, Suggestion }
 
 // The step "2:0" is the first choice in the third stage.
 fn stages(count: Size) -> Learner {
@@ -10,6 +10,78 @@ fn stages(count: Size) -> Learner {
   })
 
   Learner.new("0", "{count}", steps)
+}
+
+const delays = [[12.0, 7.0, 19.0], [31.0, 40.0, 24.0], [35.0, 50.0, 43.0]]
+
+fn true_total(path: [Text]) -> F64 {
+  path.sum(name => delays[Int(name[0] - '0')][Int(name[2] - '0')])
+}
+
+// A Learner on three stages, which hears of each failure `lag` suggestions late.
+type Sender {
+  learner: Learner = stages(3),
+  lag: Int = 0,
+  turn: Int = 0,
+  unreported: Deque<(Int, List<Text>)> = Deque(),
+}
+
+fn Sender.run(edit self, count: Size, is_down: fn(List<Text>) -> Bool) -> List<Suggestion> {
+  List.filled_by(count, _ => {
+    next = @learner.next_path() else panic("no step is closed")
+    @turn += 1
+    if is_down(next.path) {
+      @unreported.push_back((@turn + @lag, next.path))
+    } else {
+      @learner.report(next.path, true_total(next.path))
+    }
+
+    if @unreported.first() is some((turn, path)) and turn == @turn {
+      @learner.report_failure(path)
+      @unreported.pop_front()
+    }
+
+    next
+  })
+}
+
+test "few trips fail while the best relay is down, and it's used again once it works" {
+  (lag, most_failures) = each((0, 30), (100, 130))
+  var sender = Sender { lag }
+  _ = sender.run(1000, _ => false)
+
+  trips = sender.run(3000, path => path.has("1:2"))
+  expect trips.count(trip => trip.path.has("1:2")) <= most_failures
+  expect sender.learner.resting_steps() == ["1:2"]
+  expect trips[200..].all(trip => trip.is_exploring or true_total(trip.path) == 73.0)
+
+  after = sender.run(300, _ => false)
+  expect sender.learner.resting_steps().is_empty()
+  expect after.last_where(trip => not trip.is_exploring) is some(best)
+    and true_total(best.path) == 66.0
+}
+
+test "a failure now and then rests nothing" {
+  var sender = Sender {}
+  _ = sender.run(1000, _ => false)
+  for _ in 0..50 {
+    trips = sender.run(99, _ => false) + sender.run(1, _ => true)
+    expect trips.all(trip => not trip.is_retry)
+    expect trips.all(trip => trip.is_exploring or true_total(trip.path) == 66.0)
+  }
+}
+
+test "one bad neighbor doesn't keep a good step out" {
+  var sender = Sender {}
+  _ = sender.run(100, _ => false)
+  for _ in 0..3 { sender.learner.report_failure(["0:0", "1:1", "2:0"]) }
+  sender.learner.report(["0:0", "1:0", "2:0"], 78.0)
+  expect sender.learner.resting_steps() == ["1:1"]
+
+  // The relay that's resting explains these failures, so the neighbor never rests.
+  neighbor = "{each(0, 2)}:{each(0..3)}"
+  _ = sender.run(5, path => path.has("1:1") and path.has(neighbor))
+  expect sender.learner.resting_steps().is_empty()
 }
 
 // How many trips in a row fail, up to `limit`, when a path works just if it takes all of `needed`.
