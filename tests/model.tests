@@ -1,7 +1,8 @@
 // Drives a Learner through its public calls, on random networks, and checks each answer against a
 // list of every path and every trip.
 import random
-import routes { Learner, Options, Step }
+import routes { Learner, Options, Step, Suggestion }
+import ../core/dag { Dag }
 import ../core/samples { open_paths, random_dag, rank }
 
 data Trip { path: List<Size>, total: F64 }
@@ -42,28 +43,114 @@ fn Schedule.take_turn(edit self, learner: Learner) -> List<List<Text>> {
   [due]
 }
 
-test "every rule holds as trips overlap and steps close and reopen" (seed: u32) {
-  set_time_limit(120s)
-  var rng = random.new(seed)
-  graph = random_dag(edit rng)
-  size = graph.links.size
-  var steps = List.filled_by(size, i => Step {
+// A step's wait, and how many suggestions it has waited. They only matter while it rests.
+data Timer { wait: Int = 1, waited: Int = 0 }
+
+// Strikes, rests and retries, as README.md gives them. After a tie, a retry's path may not show
+// which step it was for, so `guesses` has each list of timers that fits what's been seen.
+type Blame {
+  options: Options,
+  strikes: List<Int>,
+  guesses: List<List<Timer>>,
+  was_retry: Bool = false,
+}
+
+fn Blame.new(options: Options, size: Size) -> Blame {
+  Blame { options, strikes: List.filled(size, 0), guesses: [List.filled(size, Timer {})] }
+}
+
+fn Blame.resting_among(self, steps: [Size]) -> List<Size> {
+  steps.filter(step => @strikes[step] >= @options.strikes_to_rest)
+}
+
+fn Blame.record_failure(edit self, path: [Size]) {
+  if not @resting_among(path).is_empty() { return }
+  for step in path {
+    @strikes[step] += 1
+    for edit timers in @guesses { timers[step] = Timer {} }
+  }
+}
+
+fn Blame.record_total(edit self, path: [Size]) {
+  for step in path { @strikes[step] = 0 }
+}
+
+fn Blame.expect_fits(edit self, next: Suggestion, open: [List<Size>]) {
+  path = numbered(next.path)
+  is_blocked = open.all(other => not @resting_among(other).is_empty())
+  reachable = @resting_among(open.flat_map(other => other))
+  var guesses = Set<List<Timer>>()
+  for timers in @guesses {
+    due = reachable.filter(step => timers[step].waited >= timers[step].wait)
+    later = timers.map(timer => Timer { ..timer, waited: timer.waited + 1 })
+    if is_blocked or @was_retry or due.is_empty() {
+      if next.is_retry == is_blocked { guesses.add(later) }
+      continue
+    }
+
+    longest = due.map(step => timers[step].waited - timers[step].wait).max()
+    for step in due {
+      if not next.is_retry or not path.has(step) { continue }
+      if timers[step].waited - timers[step].wait != longest { continue }
+      can_go_alone = open.any(other => @resting_among(other) == [step])
+      if can_go_alone and @resting_among(path) != [step] { continue }
+
+      var retried = copy later
+      retried[step] = Timer { wait: min(2 * timers[step].wait, @options.longest_wait) }
+      guesses.add(retried)
+    }
+  }
+
+  expect not guesses.is_empty()
+  @guesses = guesses.keys()
+  @was_retry = next.is_retry
+}
+
+fn shuffled_steps(graph: Dag, edit rng: random.Rng) -> List<Step> {
+  var steps = List.filled_by(graph.links.size, i => Step {
     name: "{i}",
     from: "p{graph.links[i].from}",
     to: "p{graph.links[i].to}",
   })
 
   rng.shuffle(edit steps)
+  steps
+}
+
+fn random_options(edit rng: random.Rng) -> Options {
+  Options {
+    min_trips: rng.between(1, 4),
+    keeps_exploring: rng.chance(0.5),
+    strikes_to_rest: rng.between(1, 3),
+    longest_wait: rng.between(1, 9),
+  }
+}
+
+test "every rule holds as trips overlap and steps close and reopen" (seed: u32) {
+  set_time_limit(120s)
+  expect_every_rule(seed, failure_rate: 0.0)
+}
+
+test "every rule holds when some of those trips fail" (seed: u32) {
+  set_time_limit(120s)
+  expect_every_rule(seed, failure_rate: [0.15, 0.4, 0.8][seed % 3])
+}
+
+fn expect_every_rule(seed: u32, failure_rate: F64) {
+  var rng = random.new(seed)
+  graph = random_dag(edit rng)
+  size = graph.links.size
+  steps = shuffled_steps(graph, edit rng)
 
   var is_open = List.filled(size, true), under_way = List<List<Size>>(), trips = List<Trip>()
   every_path = open_paths(graph, is_open)
-  options = Options { min_trips: rng.between(1, 4), keeps_exploring: rng.chance(0.5) }
+  options = random_options(edit rng)
   var learner = Learner.new("p{graph.start}", "p{graph.finish}", steps, options) catch e {
     expect e is :no_path and every_path.is_empty()
     return
   }
 
-  var schedule = Schedule { options }
+  var schedule = Schedule { options }, blame = Blame.new(options, size)
   for _ in 0..rng.between(1, 120) {
     if rng.chance(0.2) {
       step = rng.below(size)
@@ -71,26 +158,37 @@ test "every rule holds as trips overlap and steps close and reopen" (seed: u32) 
       if is_open[step] { learner.reopen(["{step}"]) } else { learner.close(["{step}"]) }
     }
 
-    open = open_paths(graph, is_open)
-    exploring_set = learner.exploring_set().map(path => numbered(path))
-    expect exploring_set.size <= size and exploring_set.all(path => open.has(path))
-    expect rank(size, exploring_set) == rank(size, open)
+    resting = blame.resting_among(List<Size>.filled_by(size, step => step))
+    expect numbered(learner.resting_steps()).sorted() == resting
 
-    to_explore = schedule.take_turn(learner)
+    open = open_paths(graph, is_open)
+    usable = open.filter(path => blame.resting_among(path).is_empty())
+    exploring_set = learner.exploring_set().map(path => numbered(path))
+    expect exploring_set.size <= size and exploring_set.all(path => usable.has(path))
+    expect rank(size, exploring_set) == rank(size, usable)
+
+    before = learner
     suggestion = learner.next_path()
     expect (suggestion is none) == open.is_empty()
     if suggestion is some(next) {
       path = numbered(next.path)
       expect open.has(path)
-      expect next.is_exploring == not to_explore.is_empty()
-      if next.is_exploring {
+      blame.expect_fits(next, open)
+
+      // A retry takes no turn in the schedule.
+      to_explore = if next.is_retry { [] } else { schedule.take_turn(before) }
+      expect next.is_exploring == (next.is_retry or not to_explore.is_empty())
+      expect usable.has(path) == not next.is_retry
+      if next.is_retry {
+        expect learner.exploring_set() == before.exploring_set()
+      } else if next.is_exploring {
         expect exploring_set.has(path) and to_explore.has(next.path)
       } else {
-        expect open.all(other => learner.expected_total(path) <= learner.expected_total(other))
+        expect usable.all(other => learner.expected_total(path) <= learner.expected_total(other))
 
-        // Here `estimate` trusts the exploring set, so check that the trips span the open paths.
+        // Here `estimate` trusts the exploring set, so check that the trips span the usable paths.
         taken = Set.of(trips.map(trip => trip.path)).keys()
-        expect rank(size, taken + open) == rank(size, taken)
+        expect rank(size, taken + usable) == rank(size, taken)
       }
 
       under_way.push(path)
@@ -99,13 +197,61 @@ test "every rule holds as trips overlap and steps close and reopen" (seed: u32) 
     if rng.chance(0.1) and rng.choice(every_path) is some(path) { under_way.push(path) }
     while not under_way.is_empty() and rng.chance(0.5) {
       trip = Trip { path: under_way.remove(rng.below(under_way.size)), total: 50.0 * rng.normal() }
-      learner.report(named(trip.path), trip.total)
-      trips.push(trip)
+      if rng.chance(failure_rate) {
+        learner.report_failure(named(trip.path))
+        blame.record_failure(trip.path)
+      } else {
+        learner.report(named(trip.path), trip.total)
+        blame.record_total(trip.path)
+        trips.push(trip)
+      }
     }
   }
 
   expect_fit(learner, size, every_path, trips)
   expect_groups(learner, size, trips)
+}
+
+// Any paths may be the ones that work, so a step can fail beside one step and not another. The
+// patience is enough for every step to strike out, and then for three turns of the tour for each
+// path.
+test "while a path keeps working, trips keep getting through" (seed: u32) {
+  set_time_limit(120s)
+  var rng = random.new(seed)
+  graph = random_dag(edit rng)
+  size = graph.links.size
+  paths = open_paths(graph, List.filled(size, true))
+  kept = rng.choice(paths) else return
+  working = paths.filter(path => path == kept or rng.chance(0.1))
+  options = random_options(edit rng)
+  steps = shuffled_steps(graph, edit rng)
+  var learner = Learner.new("p{graph.start}", "p{graph.finish}", steps, options)
+  learner.close(
+    named(
+      List<Size>
+        .filled_by(size, step => step)
+        .filter(step => not kept.has(step) and rng.chance(0.1))
+    )
+  )
+
+  lag = rng.below(4)
+  patience = (lag + 2) * size * options.strikes_to_rest + 3 * paths.size
+  var under_way = List<List<Text>>(), failures_in_a_row = 0
+  for _ in 0..2 * patience {
+    under_way.push(learner.next_path()?.path else panic("a path is open"))
+    if under_way.size <= lag { continue }
+
+    path = under_way.remove(0)
+    if working.has(numbered(path)) {
+      learner.report(path, rng.normal())
+      failures_in_a_row = 0
+    } else {
+      learner.report_failure(path)
+      failures_in_a_row += 1
+    }
+
+    expect failures_in_a_row <= patience
+  }
 }
 
 fn expect_fit(learner: Learner, size: Size, every_path: [List<Size>], trips: [Trip]) {
