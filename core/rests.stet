@@ -4,8 +4,6 @@ import ./dag { Dag }
 import ./explorer { Options, TripCount }
 import ./tour { Tour }
 
-type Standing = strikes(Size) | resting(Rest)
-
 // `since` is the count of suggestions when the rest began, or after its last retry. Each rest has
 // its own tour, or steps whose retries alternate could each get the same neighbors every time.
 type Rest { since: Size, wait: TripCount = 1, tour: Tour }
@@ -15,21 +13,20 @@ fn Rest.due_at(self) -> Int { @since + @wait }
 // `tour` is for the retries that are for no one step.
 pub type Rests {
   options: Options,
-  standings: List<Standing>,
+  strikes: List<Size>,
+  by_step: Map<Size, Rest> = Map(),
   suggestions: Size = 0,
   was_retry: Bool = false,
   tour: Tour = Tour.new(0),
 }
 
 pub fn Rests.new(options: Options, step_count: Size) -> Rests {
-  Rests { options, standings: List.filled(step_count, :strikes(0)) }
+  Rests { options, strikes: List.filled(step_count, 0) }
 }
 
-pub fn Rests.is_resting(self, step: Size) -> Bool { @standings.get(step) is some(:resting(_)) }
+pub fn Rests.is_resting(self, step: Size) -> Bool { @by_step.has(step) }
 
-pub fn Rests.list(self) -> List<Size> {
-  List<Size>.filled_by(@standings.size, step => step).filter(step => @is_resting(step))
-}
+pub fn Rests.list(self) -> List<Size> { @by_step.keys().sorted() }
 
 // Says of each step whether it's open and isn't resting.
 pub fn Rests.usable(self, is_open: [Bool]) -> List<Bool> {
@@ -42,11 +39,9 @@ pub fn Rests.strike(edit self, path: [Size]) -> Bool {
   if @has_resting(path) { return false }
 
   for step in path {
-    :strikes(count) = @standings[step] else continue
-    @standings[step] = if count + 1 < @options.strikes_to_rest {
-      :strikes(count + 1)
-    } else {
-      :resting(Rest { since: @suggestions, tour: Tour.new(@suggestions) })
+    @strikes[step] += 1
+    if @strikes[step] >= @options.strikes_to_rest {
+      @by_step[step] = Rest { since: @suggestions, tour: Tour.new(@suggestions) }
     }
   }
 
@@ -56,7 +51,11 @@ pub fn Rests.strike(edit self, path: [Size]) -> Bool {
 // Clears the strikes and ends the rests of a trip's steps. Returns whether any rest ended.
 pub fn Rests.clear(edit self, path: [Size]) -> Bool {
   had_resting = @has_resting(path)
-  for step in path { @standings[step] = :strikes(0) }
+  for step in path {
+    @strikes[step] = 0
+    @by_step.swap_remove(step)
+  }
+
   had_resting
 }
 
@@ -79,19 +78,18 @@ pub fn Rests.next(edit self, graph: Dag, is_open: [Bool], is_blocked: Bool) -> L
 
 // The step that's been due longest, of those that an open path takes.
 fn Rests.longest_due(self, graph: Dag, is_open: [Bool]) -> Size? {
-  var due = List<(Size, Int)>()
-  for step, standing in @standings {
-    if standing is :resting(rest) and rest.due_at() <= @suggestions {
-      due.push((step, rest.due_at()))
+  if not @by_step.any((_, rest) => rest.due_at() <= @suggestions) { return none }
+
+  is_on_path = graph.steps_on_paths(is_open)
+  var longest: Size? = none, earliest = @suggestions + 1
+  for step, rest in @by_step {
+    if is_on_path[step] and rest.due_at() < earliest {
+      longest = step
+      earliest = rest.due_at()
     }
   }
 
-  if due.is_empty() { return none }
-
-  is_on_path = graph.steps_on_paths(is_open)
-  due.retain(((step, _)) => is_on_path[step])
-  (step, _) = try due.min_by(((_, due_at)) => due_at)
-  step
+  longest
 }
 
 // Picks a path through a resting step, and starts its next wait. With no other resting step on the
@@ -101,7 +99,7 @@ fn Rests.retry_for(edit self, graph: Dag, is_open: [Bool], step: Size) -> List<S
   var alone = @usable(through)
   alone[step] = through[step]
 
-  :resting(rest) = edit @standings[step] else panic("only a resting step is due")
+  edit rest = @by_step[step]
   rest.since = @suggestions + 1
   rest.wait = min(2 * rest.wait, @options.longest_wait)
   rest.tour.next(graph, alone)
