@@ -62,6 +62,7 @@ pub type Learner {
   claim every step, is_usable in @is_usable {
     is_usable == (@is_open[step] and not @rests.is_resting(step))
   }
+  claim @rests.strikes.size == @network.steps.size and @rests.options == @explorer.options
   claim @groups.step_count() == @network.steps.size
   claim @fit.costs.size == @network.steps.size
   claim @explorer.paths.size <= @network.steps.size
@@ -74,6 +75,9 @@ pub type Learner {
   claim every pub method except [close, reopen] { @is_open == old @is_open }
   claim every pub method except [report] {
     identical(@fit, old @fit) and identical(@groups, old @groups)
+  }
+  claim every pub method except [next_path, report, report_failure] {
+    identical(@rests, old @rests)
   }
   claim every method { @explorer.options == old @explorer.options }
   claim every pub method except [next_path] {
@@ -113,7 +117,7 @@ pub fn Learner.new(start: Str, finish: Str, steps: [Step], options: Options = Op
   }
 
   claim if succeeds {
-    every name: Text { not result.was_taken(name) }
+    every name: Text { not result.was_taken(name) and result.strikes_on(name) == 0 }
   }
 
   net = Network.new(start, finish, steps)
@@ -135,15 +139,43 @@ pub fn Learner.new(start: Str, finish: Str, steps: [Step], options: Options = Op
 pub fn Learner.next_path(edit self) -> Suggestion? {
   claim if result is some(next) { @is_open_path(next.path) }
   claim every other: List<Text> {
-    if @is_open_path(other) {
+    if @is_open_path(other) { result is not none }
+  }
+
+  // Only a retry takes a resting step, and without one there are no retries.
+  claim if result is some(next) { next.is_retry == not @is_usable_path(next.path) }
+  claim if result is some(next) and next.is_retry {
+    next.is_exploring and identical(@explorer, old @explorer)
+  }
+
+  // While there's a usable path, retries never come in a row, and each is for a step that's due.
+  claim if result is some(next) { @rests.was_retry == next.is_retry }
+  claim every other: List<Text> {
+    if result is some(next) and next.is_retry and @is_usable_path(other) {
+      not old @rests.was_retry and any name in next.path { (old self).is_due(name) }
+    }
+  }
+
+  // A step that's due isn't forgotten.
+  claim every other: List<Text> {
+    if @is_open_path(other)
+        and not old @rests.was_retry
+        and any name in other { (old self).is_due(name) } {
+      result is some(next) and next.is_retry
+    }
+  }
+
+  claim @rests.strikes == old @rests.strikes
+  claim every other: List<Text> {
+    if @is_usable_path(other) {
       result is some(next)
         and (next.is_exploring or @estimated_total(next.path) <= @estimated_total(other))
     }
   }
 
-  // Outside exploration, `estimate` answers for every open path, and bears the suggestion out.
+  // Outside exploration, `estimate` answers for every usable path, and bears the suggestion out.
   claim every other: List<Text> {
-    if result is some(next) and not next.is_exploring and @is_open_path(other) {
+    if result is some(next) and not next.is_exploring and @is_usable_path(other) {
       @estimate(next.path) is some(best)
         and @estimate(other) is some(rival)
         and best.total <= rival.total
@@ -152,26 +184,36 @@ pub fn Learner.next_path(edit self) -> Suggestion? {
 
   // Outside exploration, no path wins or loses by a step that nothing is known about.
   claim every other: List<Text> {
-    if result is some(next) and not next.is_exploring and @is_open_path(other) {
+    if result is some(next) and not next.is_exploring and @is_usable_path(other) {
       every name in other { @was_taken(name) }
     }
   }
 
   claim @explorer.paths == old @explorer.paths
-  claim if result is some(next) and next.is_exploring { @is_in_exploring_set(next.path) }
-  claim @explorer.follows(old @explorer, @fit, result is some(next) and next.is_exploring)
+  claim if result is some(next) and next.is_exploring and not next.is_retry {
+    @is_in_exploring_set(next.path)
+  }
+
+  claim (result is some(retry) and retry.is_retry)
+    or @explorer.follows(old @explorer, @fit, result is some(next) and next.is_exploring)
 
   // No trip is wasted on a path that's well known, except by a revisit. The caller allowed those,
   // and there are never two in a row.
-  claim if result is some(next) and next.is_exploring {
+  claim if result is some(next) and next.is_exploring and not next.is_retry {
     @evidence_on(next.path) < F64(@explorer.options.min_trips)
       or (@explorer.options.keeps_exploring
         and old @explorer.trips_since_revisit > 0
         and @explorer.trips_since_revisit == 0)
   }
 
-  if @rests.next(@network.dag, @is_open, is_blocked: @explorer.paths.is_empty()) is some(path) {
-    return Suggestion { path: @names_of_open(path), is_exploring: true, is_retry: true }
+  if @next_retry() is some(path) {
+    return Suggestion { path, is_exploring: true, is_retry: true }
+  }
+
+  proof open_paths_agree(self)
+  prove not @explorer.paths.is_empty() or every other: List<Text> { not @is_open_path(other) }
+  prove if not @explorer.paths.is_empty() {
+    @network.dag.is_open_path(@is_usable, @explorer.paths[0])
   }
 
   if @explorer.next(@fit) is some(path) {
@@ -182,6 +224,35 @@ pub fn Learner.next_path(edit self) -> Suggestion? {
   proof open_paths_agree(self)
 
   Suggestion { path: @names_of_open(try best), is_exploring: false }
+}
+
+// Returns the next suggestion's path, if that has to be a retry.
+fn Learner.next_retry(edit self) -> List<Text>? {
+  claim identical(self, Learner { ..old self, rests: @rests })
+  claim @rests.strikes == old @rests.strikes
+  claim if result is some(path) { @is_open_path(path) and not @is_usable_path(path) }
+  claim if result is not none or not @explorer.paths.is_empty() {
+    @rests.was_retry == (result is not none)
+  }
+
+  claim every other: List<Text> {
+    if result is some(path) and @is_usable_path(other) {
+      not old @rests.was_retry and any name in path { (old self).is_due(name) }
+    }
+  }
+
+  claim every other: List<Text> {
+    if @is_open_path(other)
+        and (@explorer.paths.is_empty()
+          or (not old @rests.was_retry and any name in other { (old self).is_due(name) })) {
+      result is not none
+    }
+  }
+
+  proof open_paths_agree(self)
+
+  path = try @rests.next(@network.dag, @is_open, is_blocked: @explorer.paths.is_empty())
+  @names_of_open(path)
 }
 
 // Records a trip's total. It may have taken any path from the start to the finish, whether or not
@@ -206,6 +277,12 @@ pub fn Learner.report(edit self, path: [Text], total: F64) fails PathError | Bad
     }
   }
 
+  claim if succeeds {
+    every name: Text {
+      @strikes_on(name) == if path.has(name) { 0 } else { (old self).strikes_on(name) }
+    }
+  }
+
   steps = @network.path_of(path)
   prove every number, step in @network.steps { steps.has(number) == path.has(step.name) }
 
@@ -223,13 +300,29 @@ pub fn Learner.report_failure(edit self, path: [Text]) fails PathError {
   claim succeeds == @network.is_path(path)
   claim if fails { identical(self, old self) }
 
-  if @rests.strike(@network.path_of(path)) {
+  spec is_explained = any name in path { (old self).is_resting(name) }
+  claim if succeeds {
+    every name: Text {
+      @strikes_on(name) == (old self).strikes_on(name) + Int(path.has(name) and not is_explained)
+    }
+  }
+
+  steps = @network.path_of(path)
+  prove every number, step in @network.steps { steps.has(number) == path.has(step.name) }
+  proof network.names_and_numbers_agree(@network, path)
+  proof dag.steps_go_forward(@network.dag, @network.dag.start, steps)
+
+  if @rests.strike(steps) {
     replan(@network.dag, @rests.usable(@is_open), edit @is_usable, edit @explorer)
   }
 }
 
 // Lists the steps that are resting, closed or not, in the order of travel.
-pub fn Learner.resting_steps(self) -> List<Text> { @network.names_of(@rests.list()) }
+pub fn Learner.resting_steps(self) -> List<Text> {
+  claim every name: Text { result.has(name) == @is_resting(name) }
+
+  @network.names_of(@rests.list())
+}
 
 // Returns what a path is expected to cost, even if no trip has taken it, or none if the totals so
 // far leave that open.
@@ -240,7 +333,7 @@ pub fn Learner.estimate(self, path: [Text]) -> Estimate? fails PathError {
   }
 
   claim if succeeds {
-    (result is not none) == (@is_spanned(path) or (@explorer.is_sure() and @is_open_path(path)))
+    (result is not none) == (@is_spanned(path) or (@explorer.is_sure() and @is_usable_path(path)))
   }
 
   claim if succeeds and @is_spanned(path) {
@@ -320,10 +413,10 @@ pub fn Learner.inseparable_steps(self) -> List<List<Text>> {
 // The paths that exploration takes. Their totals fix the total of every usable path.
 pub fn Learner.exploring_set(self) -> List<List<Text>> {
   claim result.size <= @network.steps.size
-  claim every path in result { @is_open_path(path) }
+  claim every path in result { @is_usable_path(path) }
   claim every path: List<Text> { result.has(path) == @is_in_exploring_set(path) }
   claim every other: List<Text> {
-    if @is_open_path(other) { result.size > 0 }
+    if @is_usable_path(other) { result.size > 0 }
   }
 
   proof open_paths_agree(self)
@@ -406,6 +499,7 @@ fn replan(
 fn Learner.names_of_open(self, path: [Size]) -> List<Text> {
   proved require @network.dag.is_open_path(@is_open, path)
   claim @is_open_path(result) and @network.numbered(result) == path
+  claim @is_usable_path(result) == @network.dag.is_open_path(@is_usable, path)
 
   @network.names_of(path)
 }
@@ -424,6 +518,22 @@ pub spec fn Learner.was_taken(self, name: Text) -> Bool {
 
 pub spec fn Learner.is_open_path(self, path: [Text]) -> Bool {
   @network.is_path(path) and every name in path { @can_take(name) }
+}
+
+pub spec fn Learner.strikes_on(self, name: Text) -> Int {
+  if @network.has_step(name) { @rests.strikes[@network.number(name)] } else { 0 }
+}
+
+pub spec fn Learner.is_resting(self, name: Text) -> Bool {
+  @strikes_on(name) >= @explorer.options.strikes_to_rest
+}
+
+pub spec fn Learner.is_due(self, name: Text) -> Bool {
+  @network.has_step(name) and @rests.is_due(@network.number(name))
+}
+
+pub spec fn Learner.is_usable_path(self, path: [Text]) -> Bool {
+  @is_open_path(path) and every name in path { not @is_resting(name) }
 }
 
 pub spec fn Learner.estimated_total(self, path: [Text]) -> F64 {
@@ -451,6 +561,14 @@ proof fn open_paths_agree(learner: Learner) {
     }
   } by {
     // A step is open by name just when it is by number, so only the connections need a reason.
+    network.names_and_numbers_agree(learner.network, path)
+  }
+
+  claim every path: List<Text> {
+    if learner.is_usable_path(path) {
+      learner.network.dag.is_open_path(learner.is_usable, learner.network.numbered(path))
+    }
+  } by {
     network.names_and_numbers_agree(learner.network, path)
   }
 }

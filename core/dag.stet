@@ -113,15 +113,35 @@ pub fn Dag.steps_on_paths(self, is_open: [Bool]) -> List<Bool> {
   require is_open.size == @links.size
 
   claim result.size == @links.size
+  claim every step, link in @links {
+    if result[step] { @start <= link.from < @finish }
+  }
 
-  best = @best_onward(is_open, @links.map(_ => 0.0))
+  claim every path: List<Size> {
+    if @is_open_path(is_open, path) {
+      every step in path { result[step] }
+    }
+  }
+
+  costs = List<Cost>.filled(@links.size, 0.0)
+  best = @best_onward(is_open, costs)
   var is_reached = List.filled(@place_count, false), is_on_path = List.filled(@links.size, false)
   is_reached[@start] = true
   for step, link in @links {
+    invariant @is_marked(is_open, best, is_reached, is_on_path, step)
+
     if is_open[step] and is_reached[link.from] and best[link.to] is not none {
       is_on_path[step] = true
       is_reached[link.to] = true
     }
+  }
+
+  prove every path: List<Size> {
+    if @is_open_path(is_open, path) {
+      every step in path { is_on_path[step] }
+    }
+  } by {
+    no_step_is_missed(self, is_open, costs, best, is_reached, is_on_path, @start, path)
   }
 
   is_on_path
@@ -133,6 +153,20 @@ pub fn Dag.only_through(self, is_open: [Bool], step: Size) -> List<Bool> {
   require is_open.size == @links.size, step < @links.size
 
   claim result.size == @links.size
+  claim every other in 0..@links.size {
+    if result[other] { is_open[other] }
+  }
+
+  claim every path: List<Size> {
+    if @start <= @links[step].from < @finish {
+      @is_open_path(result, path) == (@is_open_path(is_open, path) and path.has(step))
+    }
+  } by {
+    if @leads_to_finish(@start, path) {
+      steps_go_forward(self, @start, path)
+      some_step_passes(self, @start, path, @links[step].from)
+    }
+  }
 
   place = @links[step].from
   List.filled_by(@links.size, other => {

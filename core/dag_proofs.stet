@@ -1,4 +1,4 @@
-// Why `cheapest_path` is right. Nothing here is compiled.
+// Why `cheapest_path`, `steps_on_paths` and `only_through` are right. Nothing here is compiled.
 part of dag
 
 // Whether `best` is right for the graph that has only the steps from `first` on: each entry can be
@@ -88,4 +88,80 @@ proof fn rounding_keeps_order(cost: Cost, low: F64, high: F64) {
   require low <= high
 
   claim cost + low <= cost + high
+}
+
+// Whether `steps_on_paths` has marked all that it should among the steps before `end`.
+spec fn Dag.is_marked(
+  self,
+  is_open: [Bool],
+  best: [Onward?],
+  is_reached: [Bool],
+  is_on_path: [Bool],
+  end: Int,
+) -> Bool {
+  is_open.size == @links.size
+    and is_on_path.size == @links.size
+    and best.size == @place_count
+    and is_reached.size == @place_count
+    and end <= @links.size
+    and is_reached[@start]
+    and (every place in 0..@start { not is_reached[place] })
+    and (every step, link in @links {
+      if is_on_path[step] { @start <= link.from < @finish }
+    })
+    and every step in 0..end {
+      if is_open[step] and is_reached[@links[step].from] and best[@links[step].to] is not none {
+        is_on_path[step] and is_reached[@links[step].to]
+      }
+    }
+}
+
+proof fn no_step_is_missed(
+  graph: Dag,
+  is_open: [Bool],
+  costs: [Cost],
+  best: [Onward?],
+  is_reached: [Bool],
+  is_on_path: [Bool],
+  place: Int,
+  path: [Size],
+) {
+  require graph.is_best(is_open, costs, best, 0), graph.leads_to_finish(place, path)
+  require graph.is_marked(is_open, best, is_reached, is_on_path, graph.links.size)
+  require is_reached[place], every step in path { is_open[step] }
+  decreases path.size
+
+  claim every step in path { is_on_path[step] }
+
+  if path.size > 0 {
+    next = graph.links[path[0]].to
+    no_path_is_cheaper(graph, is_open, costs, best, next, path[1..])
+    no_step_is_missed(graph, is_open, costs, best, is_reached, is_on_path, next, path[1..])
+  }
+}
+
+// So no path takes a step twice, or two steps that overlap.
+pub proof fn steps_go_forward(graph: Dag, place: Int, path: [Size]) {
+  require graph.leads_to_finish(place, path)
+  decreases path.size
+
+  claim every step in path { place <= graph.links[step].from }
+  claim every j in 0..path.size {
+    every i in 0..j { graph.links[path[i]].to <= graph.links[path[j]].from }
+  }
+
+  if path.size > 0 { steps_go_forward(graph, graph.links[path[0]].to, path[1..]) }
+}
+
+proof fn some_step_passes(graph: Dag, place: Int, path: [Size], passed: Int) {
+  require graph.leads_to_finish(place, path)
+  decreases path.size
+
+  claim if place <= passed < graph.finish {
+    any step in path { graph.links[step].from <= passed < graph.links[step].to }
+  }
+
+  if path.size > 0 {
+    some_step_passes(graph, graph.links[path[0]].to, path[1..], passed)
+  }
 }

@@ -57,6 +57,11 @@ pub fn Explorer.next(edit self, fit: Fit) -> List<Size>? {
   claim if result is some(path) { @paths.has(path) }
   claim @follows(old self, fit, result is not none)
   claim if result is some(path) and not @is_sure() { fit.evidence(path) < F64(@options.min_trips) }
+  claim every at, path in @paths {
+    if (old self).is_unsure_of(at) and not @is_unsure_of(at) {
+      every step in path { fit.has_seen(step) }
+    }
+  }
 
   at = try (@next_unsure(fit) else @next_revisit())
   @paths[at]

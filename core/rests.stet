@@ -12,21 +12,37 @@ fn Rest.due_at(self) -> Int { @since + @wait }
 
 // `tour` is for the retries that are for no one step.
 pub type Rests {
-  options: Options,
-  strikes: List<Size>,
+  pub readonly options: Options,
+  pub readonly strikes: List<Size>,
   by_step: Map<Size, Rest> = Map(),
-  suggestions: Size = 0,
-  was_retry: Bool = false,
+  pub readonly suggestions: Size = 0,
+  pub readonly was_retry: Bool = false,
   tour: Tour = Tour.new(0),
 }
+  claim every step: Size {
+    @by_step.has(step) == (step < @strikes.size and @strikes[step] >= @options.strikes_to_rest)
+  }
+  claim every method {
+    @options == old @options and @strikes.size == old @strikes.size
+  }
 
 pub fn Rests.new(options: Options, step_count: Size) -> Rests {
+  claim result.options == options and result.strikes == List.filled(step_count, 0)
+
   Rests { options, strikes: List.filled(step_count, 0) }
 }
 
-pub fn Rests.is_resting(self, step: Size) -> Bool { @by_step.has(step) }
+pub fn Rests.is_resting(self, step: Size) -> Bool {
+  claim result == (step < @strikes.size and @strikes[step] >= @options.strikes_to_rest)
 
-pub fn Rests.list(self) -> List<Size> { @by_step.keys().sorted() }
+  @by_step.has(step)
+}
+
+pub fn Rests.list(self) -> List<Size> {
+  claim every step: Size { result.has(step) == @is_resting(step) }
+
+  @by_step.keys().sorted()
+}
 
 // Says of each step whether it's open and isn't resting.
 pub fn Rests.usable(self, is_open: [Bool]) -> List<Bool> {
@@ -36,9 +52,22 @@ pub fn Rests.usable(self, is_open: [Bool]) -> List<Bool> {
 // Gives each step of a failed trip a strike, unless one that's resting explains the failure.
 // Returns whether any rest began.
 pub fn Rests.strike(edit self, path: [Size]) -> Bool {
+  proved require every j in 0..path.size { path[j] < @strikes.size and not path[..j].has(path[j]) }
+
+  spec is_explained = any step in path { (old self).is_resting(step) }
+  claim every step in 0..@strikes.size {
+    @strikes[step] == (old @strikes)[step] + Int(path.has(step) and not is_explained)
+  }
+
+  claim result == any step in path { @is_resting(step) and not (old self).is_resting(step) }
+
   if @has_resting(path) { return false }
 
-  for step in path {
+  for at, step in path {
+    invariant every other in 0..@strikes.size {
+      @strikes[other] == (old @strikes)[other] + Int(path[..at].has(other))
+    }
+
     @strikes[step] += 1
     if @strikes[step] >= @options.strikes_to_rest {
       @by_step[step] = Rest { since: @suggestions, tour: Tour.new(@suggestions) }
@@ -50,8 +79,18 @@ pub fn Rests.strike(edit self, path: [Size]) -> Bool {
 
 // Clears the strikes and ends the rests of a trip's steps. Returns whether any rest ended.
 pub fn Rests.clear(edit self, path: [Size]) -> Bool {
+  claim every step in 0..@strikes.size {
+    @strikes[step] == if path.has(step) { 0 } else { (old @strikes)[step] }
+  }
+
+  claim result == any step in path { (old self).is_resting(step) }
+
   had_resting = @has_resting(path)
-  for step in path {
+  for at, step in path {
+    invariant every other in 0..@strikes.size {
+      @strikes[other] == if path[..at].has(other) { 0 } else { (old @strikes)[other] }
+    }
+
     @strikes[step] = 0
     @by_step.swap_remove(step)
   }
@@ -64,6 +103,22 @@ fn Rests.has_resting(self, path: [Size]) -> Bool { path.any(step => @is_resting(
 // Counts one suggestion, if there's an open path, and returns its path if it has to be a retry.
 // `is_blocked` says that there's no usable path.
 pub fn Rests.next(edit self, graph: Dag, is_open: [Bool], is_blocked: Bool) -> List<Size>? {
+  require is_open.size == graph.links.size, @strikes.size == graph.links.size
+
+  claim @strikes == old @strikes
+  claim if result is some(path) { graph.is_open_path(is_open, path) }
+  claim if result is not none or not is_blocked { @was_retry == (result is not none) }
+  claim if result is some(path) and not is_blocked {
+    not old @was_retry and any step in path { (old self).is_due(step) }
+  }
+
+  claim every other: List<Size> {
+    if graph.is_open_path(is_open, other)
+        and (is_blocked or (not old @was_retry and any step in other { (old self).is_due(step) })) {
+      result is not none
+    }
+  }
+
   var retry: List<Size>? = none
   if is_blocked {
     retry = try @tour.next(graph, is_open)
@@ -78,23 +133,34 @@ pub fn Rests.next(edit self, graph: Dag, is_open: [Bool], is_blocked: Bool) -> L
 
 // The step that's been due longest, of those that an open path takes.
 fn Rests.longest_due(self, graph: Dag, is_open: [Bool]) -> Size? {
-  if not @by_step.any((_, rest) => rest.due_at() <= @suggestions) { return none }
+  require is_open.size == graph.links.size, @strikes.size == graph.links.size
 
-  is_on_path = graph.steps_on_paths(is_open)
-  var longest: Size? = none, earliest = @suggestions + 1
-  for step, rest in @by_step {
-    if is_on_path[step] and rest.due_at() < earliest {
-      longest = step
-      earliest = rest.due_at()
+  claim if result is some(step) {
+    @is_due(step) and graph.start <= graph.links[step].from < graph.finish
+  }
+
+  claim every other: List<Size> {
+    if graph.is_open_path(is_open, other) and any step in other { @is_due(step) } {
+      result is not none
     }
   }
 
-  longest
+  due = @by_step.keys().filter(step => @by_step[step].due_at() <= @suggestions)
+  if due.is_empty() { return none }
+
+  is_on_path = graph.steps_on_paths(is_open)
+  due.filter(step => is_on_path[step]).min_by(step => @by_step[step].due_at())
 }
 
 // Picks a path through a resting step, and starts its next wait. With no other resting step on the
 // path, a failure can't be the fault of one that's already known to be down.
 fn Rests.retry_for(edit self, graph: Dag, is_open: [Bool], step: Size) -> List<Size> {
+  require is_open.size == graph.links.size, step < graph.links.size
+  proved require graph.start <= graph.links[step].from < graph.finish
+
+  claim @strikes == old @strikes
+  claim graph.is_open_path(is_open, result) and result.has(step)
+
   through = graph.only_through(is_open, step)
   var alone = @usable(through)
   alone[step] = through[step]
@@ -105,4 +171,9 @@ fn Rests.retry_for(edit self, graph: Dag, is_open: [Bool], step: Size) -> List<S
   rest.tour.next(graph, alone)
     else rest.tour.next(graph, through)
     else panic("an open path takes the step")
+}
+
+// Whether a step is resting, and has waited out its wait. It's only for claims.
+pub spec fn Rests.is_due(self, step: Size) -> Bool {
+  @by_step.get(step) is some(rest) and @suggestions - rest.since >= rest.wait
 }
