@@ -211,7 +211,8 @@ pub fn Learner.next_path(edit self) -> Suggestion? {
   }
 
   proof open_paths_agree(self)
-  prove not @explorer.paths.is_empty() or every other: List<Text> { not @is_open_path(other) }
+
+  // If the exploring set has a path, there's a usable one to suggest.
   prove if not @explorer.paths.is_empty() {
     @network.dag.is_open_path(@is_usable, @explorer.paths[0])
   }
@@ -221,8 +222,6 @@ pub fn Learner.next_path(edit self) -> Suggestion? {
   }
 
   best = @network.dag.cheapest_path(@is_usable, @fit.costs)
-  proof open_paths_agree(self)
-
   Suggestion { path: @names_of_open(try best), is_exploring: false }
 }
 

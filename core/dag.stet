@@ -128,6 +128,7 @@ pub fn Dag.steps_on_paths(self, is_open: [Bool]) -> List<Bool> {
   var is_reached = List.filled(@place_count, false), is_on_path = List.filled(@links.size, false)
   is_reached[@start] = true
   for step, link in @links {
+    // One pass is enough, since the steps into a place all come before the steps out of it.
     invariant @is_marked(is_open, best, is_reached, is_on_path, step)
 
     if is_open[step] and is_reached[link.from] and best[link.to] is not none {
@@ -162,10 +163,7 @@ pub fn Dag.only_through(self, is_open: [Bool], step: Size) -> List<Bool> {
       @is_open_path(result, path) == (@is_open_path(is_open, path) and path.has(step))
     }
   } by {
-    if @leads_to_finish(@start, path) {
-      steps_go_forward(self, @start, path)
-      some_step_passes(self, @start, path, @links[step].from)
-    }
+    if @leads_to_finish(@start, path) { steps_go_forward(self, @start, path) }
   }
 
   place = @links[step].from

@@ -152,16 +152,3 @@ pub proof fn steps_go_forward(graph: Dag, place: Int, path: [Size]) {
 
   if path.size > 0 { steps_go_forward(graph, graph.links[path[0]].to, path[1..]) }
 }
-
-proof fn some_step_passes(graph: Dag, place: Int, path: [Size], passed: Int) {
-  require graph.leads_to_finish(place, path)
-  decreases path.size
-
-  claim if place <= passed < graph.finish {
-    any step in path { graph.links[step].from <= passed < graph.links[step].to }
-  }
-
-  if path.size > 0 {
-    some_step_passes(graph, graph.links[path[0]].to, path[1..], passed)
-  }
-}

@@ -86,11 +86,7 @@ pub fn Rests.clear(edit self, path: [Size]) -> Bool {
   claim result == any step in path { (old self).is_resting(step) }
 
   had_resting = @has_resting(path)
-  for at, step in path {
-    invariant every other in 0..@strikes.size {
-      @strikes[other] == if path[..at].has(other) { 0 } else { (old @strikes)[other] }
-    }
-
+  for step in path {
     @strikes[step] = 0
     @by_step.swap_remove(step)
   }
