@@ -159,7 +159,11 @@ fn expect_every_rule(seed: u32, failure_rate: F64) {
     }
 
     resting = blame.resting_among(List<Size>.filled_by(size, step => step))
-    expect numbered(learner.resting_steps()).sorted() == resting
+    listed = numbered(learner.resting_steps())
+    expect listed.sorted() == resting
+    expect every_path.all(
+      path => listed.filter(step => path.has(step)) == blame.resting_among(path)
+    )
 
     open = open_paths(graph, is_open)
     usable = open.filter(path => blame.resting_among(path).is_empty())
