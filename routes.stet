@@ -79,6 +79,7 @@ pub type Learner {
   claim every pub method except [next_path, report, report_failure] {
     identical(@rests, old @rests)
   }
+  claim every pub method except [next_path] { @rests.was_retry == old @rests.was_retry }
   claim every method { @explorer.options == old @explorer.options }
   claim every pub method except [next_path] {
     @explorer.revisits == old @explorer.revisits
@@ -149,7 +150,7 @@ pub fn Learner.next_path(edit self) -> Suggestion? {
   }
 
   // While there's a usable path, retries never come in a row, and each is for a step that's due.
-  claim if result is some(next) { @rests.was_retry == next.is_retry }
+  claim @rests.was_retry == if result is some(next) { next.is_retry } else { old @rests.was_retry }
   claim every other: List<Text> {
     if result is some(next) and next.is_retry and @is_usable_path(other) {
       not old @rests.was_retry and any name in next.path { (old self).is_due(name) }
@@ -230,9 +231,8 @@ fn Learner.next_retry(edit self) -> List<Text>? {
   claim identical(self, Learner { ..old self, rests: @rests })
   claim @rests.strikes == old @rests.strikes
   claim if result is some(path) { @is_open_path(path) and not @is_usable_path(path) }
-  claim if result is not none or not @explorer.paths.is_empty() {
-    @rests.was_retry == (result is not none)
-  }
+  claim @rests.was_retry
+    == (result is not none or (@explorer.paths.is_empty() and old @rests.was_retry))
 
   claim every other: List<Text> {
     if result is some(path) and @is_usable_path(other) {

@@ -103,7 +103,7 @@ pub fn Rests.next(edit self, graph: Dag, is_open: [Bool], is_blocked: Bool) -> L
 
   claim @strikes == old @strikes
   claim if result is some(path) { graph.is_open_path(is_open, path) }
-  claim if result is not none or not is_blocked { @was_retry == (result is not none) }
+  claim @was_retry == (result is not none or (is_blocked and old @was_retry))
   claim if result is some(path) and not is_blocked {
     not old @was_retry and any step in path { (old self).is_due(step) }
   }
