@@ -6,8 +6,9 @@ Add it to your project with `stet add DIR local/routes`, where DIR is this folde
 ```stet
 import local/routes { Learner, Step }
 
-// Stands in for sending a request, and timing it.
-fn send(path: [Text]) -> F64 {
+// Stands in for sending a request, and timing it. From the fifth trip on, `new` is down.
+fn send(path: [Text], trip: Int) -> F64? {
+  if trip >= 5 and path.has("new") { return none }
   (if path.has("south") { 4.0 } else { 10.0 }) + (if path.has("new") { 20.0 } else { 30.0 })
 }
 
@@ -20,37 +21,56 @@ fn main() {
   ]
   var learner = Learner.new("client", "done", steps)
 
-  for _ in 0..4 {
+  for trip in 1..=13 {
     next = learner.next_path() else break  // Every path is closed.
-    learner.report(next.path, send(next.path))
-    why = if next.is_exploring { "exploring" } else { "best" }
-    Console.print("{next.path.join(" > ")} ({why})")
+    why = if next.is_retry { "retry" } else if next.is_exploring { "exploring" } else { "best" }
+    if send(next.path, trip) is some(total) {
+      learner.report(next.path, total)
+      Console.print("{next.path.join(" > ")} ({why}) took {total}")
+    } else {
+      learner.report_failure(next.path)
+      Console.print("{next.path.join(" > ")} ({why}) failed")
+    }
   }
+
+  Console.print("resting: {learner.resting_steps().join(", ")}")
 }
 ```
 ```text
-north > old (exploring)
-south > old (exploring)
-north > new (exploring)
-south > new (best)
+north > old (exploring) took 40
+south > old (exploring) took 34
+north > new (exploring) took 30
+south > new (best) took 24
+north > old (exploring) took 40
+south > new (best) failed
+south > old (exploring) took 34
+south > new (best) failed
+north > new (exploring) failed
+south > old (best) took 34
+north > new (retry) failed
+south > old (best) took 34
+south > old (exploring) took 34
+resting: new
 ```
 demo/main.stet is a longer program, with noisy delays and an outage.
 
 ## Calls
-A step leads from one place to another, and the steps may not form a cycle. A path is a list of steps' names. If a cost belongs to a server, make the server a step, as above. If it belongs to the link between two servers, make them places and the link a step, as bench/main.stet does.
+A step leads from one place to another, and the steps may not form a cycle. A path is a list of steps' names. It's *open* if it has no closed step, and *usable* if it has no resting step either. If a cost belongs to a server, make the server a step, as above. If it belongs to the link between two servers, make them places and the link a step, as bench/main.stet does.
 
 | Call | What it does |
 |-|-|
 | `Learner.new(start, finish, steps, options)` | Fails if two steps share a name, or there's a cycle, or no path. The options may be left out. |
-| `next_path()` | Returns a path and whether it's exploring, or none if every path is closed. Trips may overlap. |
+| `next_path()` | Returns a path, whether it's exploring and whether it's a retry, or none if every path is closed. Trips may overlap. |
 | `report(path, total)` | Records a trip along any path, suggested or not. Fails if that isn't a path, or the total isn't a number from -1e12 to 1e12. |
+| `report_failure(path)` | Records that a trip failed, on any path, suggested or not. Fails if that isn't a path. |
+| `resting_steps()` | Lists the steps that failures have put to rest, closed or not, in the order of travel. |
 | `close(steps)`, `reopen(steps)` | Keep steps out of suggestions, and let them back in. What was learned is kept. |
 | `estimate(path)` | Returns a path's estimated total and how many trips' worth of evidence is behind it, or none if the totals leave it open. |
 | `inseparable_steps()` | Lists the steps that the totals can't tell apart, in groups that were on exactly the same trips. |
 | `step_costs()` | Returns the fitted cost of each step that has been taken, and whether the totals determine it. |
 | `exploring_set()` | Returns the paths that exploration takes. |
 
-**Close a step that's down.** If a path of the exploring set never gets a total, it's soon the only one that's suggested. If you can't tell which step failed, report your timeout. But a timeout isn't a sum of step costs, so a step that keeps failing skews the others, and the Learner may settle on a slower path.
+**Report every trip that fails,** with `report_failure`, and the Learner routes around a step that's down. Don't report your timeout as a total, since that skews the estimates. And if you report nothing, a path that's down may soon be the only one that's suggested.
 
 **Keep a penalty near your real totals.** Totals are averaged, so a large one takes a long time to wear off. Closing its step doesn't take it out of the fit, where it can still skew the paths that it was compared with.
 
@@ -60,12 +80,28 @@ The limit is there because rounding spreads a little of each total to other path
 
 **A single step's cost is rarely determined,** even if it's in no group. Adding 5 to every gateway and taking 5 from every relay changes no total. To compare two gateways, compare the `estimate`s of two paths that differ only there. The difference between their `step_costs` only means something if there are two such estimates.
 
-A Learner is a plain value that does no input or output and uses no random numbers. To use one from several tasks, keep it in a shared type.
+A Learner is a plain value that does no input or output and the same calls always get the same answers. To use one from several tasks, keep it in a shared type.
 
 ## How it explores
-The exploring set is a smallest set of open paths of which every open path is a weighted sum. It's picked so that no weight is beyond ±2, which limits how far noise is multiplied, and it's picked again when steps close or reopen.
+The exploring set is a smallest set of usable paths of which every usable path is a weighted sum. It's picked so that no weight is beyond ±2, which limits how far noise is multiplied, and it's picked again when the usable steps change.
 
 Its paths are suggested in turn until each has `min_trips` trips' worth of evidence (1 by default). After that you get the path with the lowest estimated total, apart from revisits to the set that get rarer: with d paths in it, n trips include about √(2nd). `Options { min_trips: 20, keeps_exploring: false }` explores harder at first, and makes no revisits.
+
+## When trips fail
+A failure changes nothing that was learned from totals. It gives each of its steps a strike, unless one of them is already resting, which explains it. A step rests once it has 3 strikes, and then counts as closed for the best path, the exploring set and estimates. A total on any path clears its steps' strikes, and ends their rests.
+
+Only a retry takes a resting step. It's marked with both `is_exploring` and `is_retry`, and you report it like any other trip.
+- A resting step is due for a retry after a wait of 1 suggestion. Each retry for it doubles the wait, up to 256, whether or not you report that trip.
+- The step that's been due longest goes first, but never straight after another retry. One whose every path has a closed step is passed over, and stays due.
+- A retry takes no other resting step if it can, and varies its other steps.
+- If no open path is usable, every suggestion is a retry, and doubles no wait. With n open paths, any 3n of these take them all.
+- Retries go on when revisits are off, and don't affect the count toward revisits.
+
+`Options { strikes_to_rest: 1, longest_wait: 16 }` gives up on a step sooner, and notices sooner that it's back. Each has to be at least 1.
+
+Closing stays your decision. It changes no strikes, rests or waits, and the end of a rest never reopens a step.
+
+**A step that fails only sometimes, or only beside a certain other step, keeps coming back,** since one total clears it. To keep it out, close it.
 
 ## Speed
 Memory, and the time for a trip, grow with the square of the number of steps, and not with the number of paths or trips. `new`, `close`, `reopen`, the first `next_path` after those two, and `step_costs` grow with its cube at worst. These times are from bench/main.stet, whose paths have four steps:
@@ -79,37 +115,49 @@ Memory, and the time for a trip, grow with the square of the number of steps, an
 
 Long paths make `new`, `close` and `reopen` slower: with 2,000 steps in 400 stages, each takes about 3 s.
 
+A report that begins or ends a rest takes as long as a `close`, and slows the next `next_path` as much. All the steps of a failing path may rest together and come back one at a time, so one step going down can cost that once for each step of a path.
+
 ## What's proved
 These hold for every call that returns.
 
 **Suggestions**
-- Every suggestion is a connected path from start to finish that avoids closed steps, and there's a suggestion whenever there's such a path.
-- Outside exploration, `estimate` answers for every open path, and none has a lower total than the suggestion, to the last bit. That holds because `estimate` trusts the exploring set by then. That the trips really fix those totals is only tested.
-- An exploring suggestion is in the exploring set. Either it has less than `min_trips` of evidence, or it's a revisit.
-- After `new`, and after each change to which steps are open, it explores until it has found `min_trips` of evidence on every path of the set, to within a millionth of a trip. Working out the evidence is only tested.
-- After that, it explores just when a revisit is due. That's after k trips on the best path in round k, or never if `keeps_exploring` is off. No `close`, `reopen` or `report` changes the options or the count toward revisits.
-- The exploring set holds only open paths, at least one if there are any, and never more than the graph has steps.
+- Every suggestion is a connected path from start to finish that avoids closed steps, and there's a suggestion whenever there's such a path, whatever has failed.
+- A suggestion is a retry just when it takes a resting step, and every retry is marked as exploring.
+- Outside exploration, `estimate` answers for every usable path, and none has a lower total than the suggestion, to the last bit. That holds because `estimate` trusts the exploring set by then. That the trips really fix those totals is only tested.
+- An exploring suggestion that isn't a retry is in the exploring set. Either it has less than `min_trips` of evidence, or it's a revisit.
+- After `new`, and after each change to which steps are usable, it explores until it has found `min_trips` of evidence on every path of the set, to within a millionth of a trip. Working out the evidence is only tested.
+- After that, apart from retries, it explores just when a revisit is due. That's after k trips on the best path in round k, or never if `keeps_exploring` is off. No retry, `close`, `reopen`, `report` or `report_failure` changes the options or the count toward revisits.
+- The exploring set holds only usable paths, at least one if there are any, and never more than the graph has steps.
+
+**Failures**
+- `report_failure` accepts exactly the paths. It gives each of their steps one strike, or none if one of them is resting, and an accepted total clears its steps' strikes. Nothing else changes any strikes.
+- `resting_steps` lists just the steps that have `strikes_to_rest` strikes. Their order is only tested.
+- While there's a usable path, retries never come in a row, and each takes a step that's due. Unless the last suggestion was a retry, there's one whenever an open path has a step that's due. Counting the waits that make a step due is only tested.
+- `close` and `reopen` change no strikes, rests or waits.
 
 **What's learned**
-- `estimate` answers for a path just when the fit finds that the trips span it, or the path is open and the exploring set has its evidence. Finding which paths are spanned is only tested.
+- `estimate` answers for a path just when the fit finds that the trips span it, or the path is usable and the exploring set has its evidence. Finding which paths are spanned is only tested.
 - `step_costs` lists just the steps that some trip has taken.
 - `inseparable_steps` lists two steps together exactly when each trip has taken both or neither. It lists no step twice, and none alone.
 
 **Changes**
-- `close` and `reopen` change which steps are open exactly as you ask, and `next_path` and `report` don't change that.
-- `report` accepts exactly the paths with a total from -1e12 to 1e12, and no other call changes the fit or the groups. A refused `report`, `close` or `reopen` changes nothing.
+- `close` and `reopen` change which steps are open exactly as you ask, and no other call changes that.
+- `report` accepts exactly the paths with a total from -1e12 to 1e12, and no other call changes the fit or the groups. A refused `report`, `report_failure`, `close` or `reopen` changes nothing.
 
 **Checked at run time,** with a panic if it's ever false:
-- The exploring set takes every step that's on an open path. Given that, it's proved that no path with an untried step has an estimate, and that exploration goes on while an open path has one. So an untried step never counts as costing nothing.
+- The exploring set takes every step that's on a usable path. Given that, it's proved that no path with an untried step has an estimate, and that exploration goes on while a usable path has one. So an untried step never counts as costing nothing.
 - `new`'s numbering of places and steps matches your description.
 - Each fitted cost is finite.
+- A step that's picked for a retry is on an open path.
 
 **Only tested,** mostly on random networks against a list of every path and trip:
 - The estimates, their evidence and the step costs are the least-squares ones. A path has an estimate just when the trips span it, and a step's cost is determined just when they fix it.
 - One total at the limit leaves them within 0.01 of a fit in exact arithmetic. The tests go up to 60 steps, and on the network above, to a million trips.
-- Those use floats, so a path that differs from a spanned one by less than about a millionth counts as spanned. After ten million trips that margin grows with the trips, up to a thousandth. Once the exploring set has its evidence, any open path counts as spanned, and may add up several such differences.
+- Those use floats, so a path that differs from a spanned one by less than about a millionth counts as spanned. After ten million trips that margin grows with the trips, up to a thousandth. Once the exploring set has its evidence, any usable path counts as spanned, and may add up several such differences.
 - Those margins, and that the fit survives billions of trips, are tested past a million trips by adding their rounding by hand.
-- The exploring set spans the open paths, with weights within ±2, and has none to spare.
+- The exploring set spans the usable paths, with weights within ±2, and has none to spare.
 - A path's evidence grows with its trips, so the first exploration ends.
 - The order in which the set's paths are explored and revisited.
+- How the waits grow, that the step that's been due longest goes first, and that its retry avoids other resting steps if it can.
+- How retries vary, and that you're never left on failing paths for good while you report every trip and some open path keeps working.
 - Which networks `new` refuses.
