@@ -25,12 +25,12 @@ A path is *open* if it has no closed step, and *usable* if it has no resting ste
 ## Other rules
 - Costs are taken to be steady, so an old trip counts as much as a new one.
 - `report` takes every total as a real one, including a timeout. A trip that's never reported teaches nothing, and gives no strike.
-- A failure gives each of its steps a strike, closed or not, unless one of them is already resting. A step rests at 3 strikes, or as the options say. An accepted total clears its steps' strikes and ends their rests.
+- A closed step gets strikes like any other, and one that's resting still explains a failure.
 - Reports count in the order that they arrive, so a late total ends a rest that began after its trip did.
-- A resting step is due once as many suggestions as its wait have been made since its rest began, or since its last retry. The wait starts at 1, and each retry for that step doubles it, up to 256 or as the options say. A `next_path` that returns none isn't a suggestion.
-- Unless the last suggestion was a retry, the next is a retry for the step that's been due longest, of those on an open path. That comes before any other exploring.
-- A retry takes its step, and no other resting step if it can. If it can't, it may take any open path through its step, and it changes no other step's wait. Retries vary their other steps.
-- If there are open paths and none is usable, every suggestion is a retry. These vary over all the open paths, and count as suggestions, but they double no wait and aren't any step's last retry.
+- A wait is counted in suggestions, retries included, since the rest began or since the step's last retry. A `next_path` that returns none isn't a suggestion.
+- A retry that's due comes before any other exploring.
+- A retry that can't avoid other resting steps may take any open path through its step. It changes no other step's wait.
+- A retry that's made because no path is usable isn't any step's last retry.
 - Two choices that no trips compare, such as gateways that have never shared a backend, aren't listed as inseparable.
 - A step that's on no path from start to finish is accepted, and never suggested. A cycle is refused even if no trip could reach it, and so is a start that's also the finish.
 - A trip may be reported after one of its steps has closed, and `estimate` answers for closed paths too.
