@@ -1,29 +1,32 @@
 # Notes
 
 ## Open questions about the spec
-None.
+- Should a batch size that's too small for the network be refused? For now it's accepted, since the ticket allows any size from 1. Rule 3 still holds, so after forgetting, the Learner explores until each path of the set has `min_trips` of evidence again, even with revisits off. If the totals that it remembers can't hold that much, it explores for good.
 
 ## Rules that must always hold
-A path is *open* if it has no closed step, and *usable* if it has no resting step either.
+A path is *open* if it has no closed step, and *usable* if it has no resting step either. A total is *remembered* from when it's accepted until its batch is forgotten.
 
 1. Every suggestion is a connected path from start to finish that avoids closed steps. Only a retry takes a resting step.
 2. I get a suggestion whenever there is an open path, whatever has failed.
 3. Outside exploration, every usable path has an estimate, and none is lower than that of the one I'm given.
 4. The exploring set spans every usable path, and never holds more paths than the graph has steps.
-5. Estimates are the least-squares fit of all the totals that I've reported, and no total that's accepted lets rounding spoil the others. On an ordinary network, one total at the limit leaves every estimate within 0.01 of the exact fit. An ordinary network has up to a few hundred steps, with trips that the Learner suggests or that are picked at random.
-6. Steps are listed together exactly when they were on the same trips with totals.
+5. Estimates are the least-squares fit of the remembered totals, each counting as much as any other, and no total that's accepted lets rounding spoil the others. On an ordinary network, one total at the limit leaves every estimate within 0.01 of the exact fit. An ordinary network has up to a few hundred steps, with trips that the Learner suggests or that are picked at random.
+6. Steps are listed together exactly when they were on the same trips with remembered totals.
 7. A call that's refused changes nothing.
 8. An exploring suggestion that isn't a retry is in the exploring set, and either lacks `min_trips` of evidence or is a revisit that's due.
-9. Closing, reopening and resting steps never lowers `min_trips`, ends the revisits or starts their count again. A retry neither advances nor restarts that count.
+9. Closing, reopening, resting and forgetting never lower `min_trips`, end the revisits or start their count again. A retry neither advances nor restarts that count.
 10. A total is accepted just when it's a number within ±1e12 and its path is a path. A failure is accepted just when its path is a path.
-11. A path that my reports say too little about gets no estimate, by the margins that README.md gives, however many trips I've reported.
+11. A path that the remembered totals say too little about gets no estimate, by the margins that README.md gives, however many trips I've reported.
 12. Failures never change what was learned from totals.
 13. While I report every trip and some open path keeps working, I'm never left on failing paths for good.
 14. Closing and reopening change no strikes, rests or waits, and the end of a rest never reopens a step that I closed.
 15. The same calls always get the same answers.
+16. With no batch size, nothing is forgotten. With a size of n, accepted totals are counted off in batches of n, and the one that fills a batch forgets the batch before it. So my latest n totals always count.
+17. Once it's forgotten, a total has no effect on any estimated total, evidence or step cost, however large it was.
+18. Forgetting changes no strikes, rests or waits, and opens or closes no step.
+19. Memory and the time for a trip don't grow with the number of trips, or with the batch size.
 
 ## Other rules
-- Costs are taken to be steady, so an old trip counts as much as a new one.
 - `report` takes every total as a real one, including a timeout. A trip that's never reported teaches nothing, and gives no strike.
 - A closed step gets strikes like any other, and one that's resting still explains a failure.
 - Reports count in the order that they arrive, so a late total ends a rest that began after its trip did.
@@ -34,11 +37,12 @@ A path is *open* if it has no closed step, and *usable* if it has no resting ste
 - Two choices that no trips compare, such as gateways that have never shared a backend, aren't listed as inseparable.
 - A step that's on no path from start to finish is accepted, and never suggested. A cycle is refused even if no trip could reach it, and so is a start that's also the finish.
 - A trip may be reported after one of its steps has closed, and `estimate` answers for closed paths too.
-- A usable path that's on the very edge of being spanned may gain an estimate when `next_path` finds that exploration is over, and lose it from a change to which steps are closed or resting, until it finds that again.
+- A usable path that's on the very edge of being spanned may gain an estimate when `next_path` finds that exploration is over, and lose it from a change to which steps are closed or resting, or from forgetting, until it finds that again.
 - Revisits are counted by suggestions, and not by reports. The round is the number of revisits so far divided by the size of the current set, so it can move either way when the set changes.
 - Closing or reopening one step can pick a wholly new exploring set, and so can the start or end of a rest. Each of its paths may need new trips, even if it has an estimate. The set stays as it is if the step is still closed or still resting.
+- Forgetting keeps the exploring set. Paths that were waiting to be explored keep their turns, ahead of those that it leaves short of evidence.
 - Closing a closed step or reopening an open one does nothing. Closing the last open path is allowed.
-- The steps that no trip with a total has taken have no fitted cost, and are listed as one inseparable group if there are several.
+- The steps that no trip with a remembered total has taken have no fitted cost, and are listed as one inseparable group if there are several.
 - Where many step costs fit equally well, `step_costs` gives those with the least sum of squares, so inseparable steps share their cost evenly.
 - `step_costs` and each inseparable group list steps in the order of travel, and not in the order that they were given.
 - Among paths with the same estimated total, any one may be suggested. The same calls always get the same one.
