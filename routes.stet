@@ -9,8 +9,7 @@ pub module
 
 import ./core/dag { Dag }
 import ./core/explorer { Explorer }
-import ./core/fit { Fit }
-import ./core/groups { Groups }
+import ./core/memory { Memory }
 import ./core/network { Network }
 import ./core/rests { Rests }
 import ./core/spanner
@@ -54,8 +53,7 @@ pub type Learner {
   rests: Rests,
   is_usable: List<Bool>,
   explorer: Explorer,
-  fit: Fit,
-  groups: Groups,
+  memory: Memory,
 }
   claim @is_open.size == @network.steps.size
   claim @is_usable.size == @is_open.size
@@ -63,19 +61,16 @@ pub type Learner {
     is_usable == (@is_open[step] and not @rests.is_resting(step))
   }
   claim @rests.strikes.size == @network.steps.size and @rests.options == @explorer.options
-  claim @groups.step_count() == @network.steps.size
-  claim @fit.costs.size == @network.steps.size
+  claim @memory.fit.costs.size == @network.steps.size
   claim @explorer.paths.size <= @network.steps.size
   claim every path in @explorer.paths { @network.dag.is_open_path(@is_usable, path) }
   claim spanner.covers(@network.dag, @is_usable, @explorer.paths)
   claim every at, path in @explorer.paths {
-    @explorer.is_unsure_of(at) or every step in path { @fit.has_seen(step) }
+    @explorer.is_unsure_of(at) or every step in path { @memory.fit.has_seen(step) }
   }
   claim every method { identical(@network, old @network) }
   claim every pub method except [close, reopen] { @is_open == old @is_open }
-  claim every pub method except [report] {
-    identical(@fit, old @fit) and identical(@groups, old @groups)
-  }
+  claim every pub method except [report] { identical(@memory, old @memory) }
   claim every pub method except [next_path, report, report_failure] {
     identical(@rests, old @rests)
   }
@@ -106,7 +101,7 @@ pub fn Learner.new(start: Str, finish: Str, steps: [Step], options: Options = Op
 
   claim if succeeds {
     every a in 0..steps.size {
-      every b in 0..steps.size { result.groups.are_together(a, b) }
+      every b in 0..steps.size { result.memory.groups.are_together(a, b) }
     }
   }
 
@@ -127,8 +122,7 @@ pub fn Learner.new(start: Str, finish: Str, steps: [Step], options: Options = Op
   Learner {
     rests: Rests.new(options, is_open.size),
     explorer: Explorer.new(options, paths),
-    fit: Fit.new(is_open.size),
-    groups: Groups.new(is_open.size),
+    memory: Memory.new(is_open.size),
     is_usable: is_open,
     is_open,
     network: net,
@@ -196,7 +190,7 @@ pub fn Learner.next_path(edit self) -> Suggestion? {
   }
 
   claim (result is some(retry) and retry.is_retry)
-    or @explorer.follows(old @explorer, @fit, result is some(next) and next.is_exploring)
+    or @explorer.follows(old @explorer, @memory.fit, result is some(next) and next.is_exploring)
 
   // No trip is wasted on a path that's well known, except by a revisit. The caller allowed those,
   // and there are never two in a row.
@@ -218,11 +212,11 @@ pub fn Learner.next_path(edit self) -> Suggestion? {
     @network.dag.is_open_path(@is_usable, @explorer.paths[0])
   }
 
-  if @explorer.next(@fit) is some(path) {
+  if @explorer.next(@memory.fit) is some(path) {
     return Suggestion { path: @names_of_open(path), is_exploring: true }
   }
 
-  best = @network.dag.cheapest_path(@is_usable, @fit.costs)
+  best = @network.dag.cheapest_path(@is_usable, @memory.fit.costs)
   Suggestion { path: @names_of_open(try best), is_exploring: false }
 }
 
@@ -264,8 +258,9 @@ pub fn Learner.report(edit self, path: [Text], total: F64) fails PathError | Bad
   claim if succeeds {
     every a, first in @network.steps {
       every b, second in @network.steps {
-        @groups.are_together(a, b)
-          == ((old @groups).are_together(a, b) and path.has(first.name) == path.has(second.name))
+        @memory.groups.are_together(a, b)
+          == ((old @memory.groups).are_together(a, b)
+            and path.has(first.name) == path.has(second.name))
       }
     }
   }
@@ -286,8 +281,7 @@ pub fn Learner.report(edit self, path: [Text], total: F64) fails PathError | Bad
   prove every number, step in @network.steps { steps.has(number) == path.has(step.name) }
 
   if not total.abs() <= max_total { fail BadTotal { total } }
-  @fit.add(steps, total)
-  @groups.split_by(steps)
+  @memory.add(steps, total)
   if @rests.clear(steps) {
     replan(@network.dag, @rests.usable(@is_open), edit @is_usable, edit @explorer)
   }
@@ -345,9 +339,9 @@ pub fn Learner.estimate(self, path: [Text]) -> Estimate? fails PathError {
   // The exploring set's totals fix those of all usable paths. The fit alone can miss that, since a
   // sum of paths that are each within its margin for rounding may be outside it.
   is_explored = @explorer.is_sure() and steps.all(step => @is_usable[step])
-  support = @fit.support(steps)
+  support = @memory.fit.support(steps)
   if not (support.is_spanned or is_explored) { return none }
-  Estimate { total: dag.total_cost(@fit.costs, steps), evidence: support.evidence }
+  Estimate { total: dag.total_cost(@memory.fit.costs, steps), evidence: support.evidence }
 }
 
 // Returns the least-squares cost of each step that some trip has taken. Where many fits are equally
@@ -356,17 +350,17 @@ pub fn Learner.step_costs(self) -> List<StepCost> {
   claim every name: Text { result.any(each => each.step == name) == @was_taken(name) }
 
   var costs = List<StepCost>()
-  for number, cost in @fit.smallest_costs() {
+  for number, cost in @memory.fit.smallest_costs() {
     invariant every each in costs { @was_taken(each.step) }
     invariant every earlier in 0..number {
-      if @fit.has_seen(earlier) {
+      if @memory.fit.has_seen(earlier) {
         any each in costs { each.step == @network.steps[earlier].name }
       }
     }
 
-    if not @fit.has_seen(number) { continue }
+    if not @memory.fit.has_seen(number) { continue }
     step = @network.steps[number].name
-    costs.push(StepCost { step, cost, is_determined: @fit.evidence([number]) > 0.0 })
+    costs.push(StepCost { step, cost, is_determined: @memory.fit.evidence([number]) > 0.0 })
   }
 
   costs
@@ -382,7 +376,7 @@ pub fn Learner.inseparable_steps(self) -> List<List<Text>> {
   claim every a, first in @network.steps {
     every b, second in @network.steps {
       if a != b {
-        @groups.are_together(a, b)
+        @memory.groups.are_together(a, b)
           == any group in result { group.has(first.name) and group.has(second.name) }
       }
     }
@@ -395,7 +389,7 @@ pub fn Learner.inseparable_steps(self) -> List<List<Text>> {
     }
   }
 
-  numbered = @groups.list()
+  numbered = @memory.groups.list()
   named = numbered.map(group => @network.names_of(group))
   prove every at, group in numbered {
     named[at].size == group.size
@@ -512,7 +506,7 @@ pub spec fn Learner.can_take(self, name: Text) -> Bool {
 
 // Whether a reported trip has taken the step of this name.
 pub spec fn Learner.was_taken(self, name: Text) -> Bool {
-  @network.has_step(name) and @fit.has_seen(@network.number(name))
+  @network.has_step(name) and @memory.fit.has_seen(@network.number(name))
 }
 
 pub spec fn Learner.is_open_path(self, path: [Text]) -> Bool {
@@ -536,7 +530,7 @@ pub spec fn Learner.is_usable_path(self, path: [Text]) -> Bool {
 }
 
 pub spec fn Learner.estimated_total(self, path: [Text]) -> F64 {
-  dag.sum_along(@fit.costs, @network.numbered(path))
+  dag.sum_along(@memory.fit.costs, @network.numbered(path))
 }
 
 pub spec fn Learner.is_in_exploring_set(self, path: [Text]) -> Bool {
@@ -546,11 +540,11 @@ pub spec fn Learner.is_in_exploring_set(self, path: [Text]) -> Bool {
 
 // Whether the fit finds that this path is a weighted sum of those that were reported.
 pub spec fn Learner.is_spanned(self, path: [Text]) -> Bool {
-  @fit.support(@network.numbered(path)).is_spanned
+  @memory.fit.support(@network.numbered(path)).is_spanned
 }
 
 pub spec fn Learner.evidence_on(self, path: [Text]) -> F64 {
-  @fit.evidence(@network.numbered(path))
+  @memory.fit.evidence(@network.numbered(path))
 }
 
 proof fn open_paths_agree(learner: Learner) {
