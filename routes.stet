@@ -122,7 +122,7 @@ pub fn Learner.new(start: Str, finish: Str, steps: [Step], options: Options = Op
   Learner {
     rests: Rests.new(options, is_open.size),
     explorer: Explorer.new(options, paths),
-    memory: Memory.new(is_open.size),
+    memory: Memory.new(is_open.size, batch_size: none),
     is_usable: is_open,
     is_open,
     network: net,
@@ -281,7 +281,7 @@ pub fn Learner.report(edit self, path: [Text], total: F64) fails PathError | Bad
   prove every number, step in @network.steps { steps.has(number) == path.has(step.name) }
 
   if not total.abs() <= max_total { fail BadTotal { total } }
-  @memory.add(steps, total)
+  _ = @memory.add(steps, total)
   if @rests.clear(steps) {
     replan(@network.dag, @rests.usable(@is_open), edit @is_usable, edit @explorer)
   }

@@ -22,7 +22,7 @@ type Equation {
 pub type Fit {
   equations: List<Equation>,
   is_seen: List<Bool>,
-  trip_count: Size = 0,
+  pub readonly trip_count: Size = 0,
   pub readonly costs: List<Cost>,
 }
   claim @is_seen.size == @costs.size
