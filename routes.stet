@@ -122,7 +122,7 @@ pub fn Learner.new(start: Str, finish: Str, steps: [Step], options: Options = Op
   Learner {
     rests: Rests.new(options, is_open.size),
     explorer: Explorer.new(options, paths),
-    memory: Memory.new(is_open.size, batch_size: none),
+    memory: Memory.new(is_open.size, options.batch_size),
     is_usable: is_open,
     is_open,
     network: net,
@@ -250,7 +250,7 @@ fn Learner.next_retry(edit self) -> List<Text>? {
 
 // Records a trip's total. It may have taken any path from the start to the finish, whether or not
 // that was suggested, and even if one of its steps has been closed since. It clears the strikes of
-// its steps, and ends their rests.
+// its steps, and ends their rests. If it fills a batch, the batch before that is forgotten.
 pub fn Learner.report(edit self, path: [Text], total: F64) fails PathError | BadTotal {
   // The limit is written out, so that a change to `max_total` can't change the rule with it.
   claim succeeds == (@network.is_path(path) and -1e12 <= total <= 1e12)
@@ -281,7 +281,7 @@ pub fn Learner.report(edit self, path: [Text], total: F64) fails PathError | Bad
   prove every number, step in @network.steps { steps.has(number) == path.has(step.name) }
 
   if not total.abs() <= max_total { fail BadTotal { total } }
-  _ = @memory.add(steps, total)
+  if @memory.add(steps, total) { @explorer.doubt_all() }
   if @rests.clear(steps) {
     replan(@network.dag, @rests.usable(@is_open), edit @is_usable, edit @explorer)
   }
@@ -317,8 +317,8 @@ pub fn Learner.resting_steps(self) -> List<Text> {
   @network.names_of(@rests.list())
 }
 
-// Returns what a path is expected to cost, even if no trip has taken it, or none if the totals so
-// far leave that open.
+// Returns what a path is expected to cost, even if no trip has taken it, or none if the totals that
+// are remembered leave that open.
 pub fn Learner.estimate(self, path: [Text]) -> Estimate? fails PathError {
   claim succeeds == @network.is_path(path)
   claim if succeeds and result is some(estimate) {
@@ -344,8 +344,8 @@ pub fn Learner.estimate(self, path: [Text]) -> Estimate? fails PathError {
   Estimate { total: dag.total_cost(@memory.fit.costs, steps), evidence: support.evidence }
 }
 
-// Returns the least-squares cost of each step that some trip has taken. Where many fits are equally
-// good, it's the one whose costs have the least sum of squares.
+// Returns the least-squares cost of each step that a remembered trip has taken. Where many fits are
+// equally good, it's the one whose costs have the least sum of squares.
 pub fn Learner.step_costs(self) -> List<StepCost> {
   claim every name: Text { result.any(each => each.step == name) == @was_taken(name) }
 
@@ -367,7 +367,7 @@ pub fn Learner.step_costs(self) -> List<StepCost> {
 }
 
 // Lists the steps that the totals can't tell apart, in groups that have been on exactly the same
-// trips. Steps that no trip has taken make one such group.
+// remembered trips. Steps that none of those has taken make one such group.
 pub fn Learner.inseparable_steps(self) -> List<List<Text>> {
   claim every group in result {
     group.size > 1 and every name in group { @network.has_step(name) }
@@ -504,7 +504,7 @@ pub spec fn Learner.can_take(self, name: Text) -> Bool {
   @network.has_step(name) and @is_open[@network.number(name)]
 }
 
-// Whether a reported trip has taken the step of this name.
+// Whether a remembered trip has taken the step of this name.
 pub spec fn Learner.was_taken(self, name: Text) -> Bool {
   @network.has_step(name) and @memory.fit.has_seen(@network.number(name))
 }
@@ -538,7 +538,7 @@ pub spec fn Learner.is_in_exploring_set(self, path: [Text]) -> Bool {
     and any known in @explorer.paths { known == @network.numbered(path) }
 }
 
-// Whether the fit finds that this path is a weighted sum of those that were reported.
+// Whether the fit finds that this path is a weighted sum of those that are remembered.
 pub spec fn Learner.is_spanned(self, path: [Text]) -> Bool {
   @memory.fit.support(@network.numbered(path)).is_spanned
 }

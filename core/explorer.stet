@@ -3,7 +3,7 @@ import ./fit { Fit }
 
 pub type TripCount = Int where it >= 1
 
-// How much to explore, and how to treat steps that fail.
+// How much to explore, how to treat steps that fail, and when to forget.
 pub data Options {
   // A path of the exploring set is tried until its total is known as well as this many trips along
   // it would tell. Trips along other paths count, so far as they share its steps.
@@ -15,6 +15,9 @@ pub data Options {
   strikes_to_rest: TripCount = 3,
   // The number of suggestions between a resting step's retries starts at 1, and doubles up to this.
   longest_wait: TripCount = 256,
+  // If this is set, totals are counted off in batches of this size, and the one that fills a batch
+  // forgets the batch before it. A smaller size follows a change sooner, with noisier estimates.
+  batch_size: TripCount? = none,
 }
 
 // Evidence is rounded, so that one trip can come to a hair under 1. This is a part of one trip, and
@@ -51,6 +54,17 @@ pub fn Explorer.replace_paths(edit self, take paths: List<List<Size>>) {
   @paths = paths
 }
 
+// Has every path's evidence looked at again, since some of it was forgotten. Those that are waiting
+// keep their turns, or with small batches the set's last paths would never get one.
+pub fn Explorer.doubt_all(edit self) {
+  claim identical(self, Explorer { ..old self, unsure: @unsure }) and @is_unsure_of_all()
+
+  waiting = Set.of(@unsure.into_list())
+  for at in 0..@paths.size {
+    if not waiting.has(at) { @unsure.push_back(at) }
+  }
+}
+
 // Returns the path to explore now, or none if this trip should take the best one.
 pub fn Explorer.next(edit self, fit: Fit) -> List<Size>? {
   claim @paths == old @paths
@@ -70,8 +84,8 @@ pub fn Explorer.next(edit self, fit: Fit) -> List<Size>? {
 // Whether every path of the set has been found to have enough evidence.
 pub fn Explorer.is_sure(self) -> Bool { @unsure.is_empty() }
 
-// Evidence only grows, so a path that has enough leaves the queue for good. One that hasn't goes to
-// the back, so that trips which are under way together take different paths.
+// Evidence only grows until totals are forgotten, so a path that has enough leaves the queue. One
+// that hasn't goes to the back, so that trips which are under way together take different paths.
 fn Explorer.next_unsure(edit self, fit: Fit) -> Size? {
   claim identical(self, Explorer { ..old self, unsure: @unsure })
   claim if result is some(at) { @is_unsure_of(at) and @lacks_evidence(fit, at) } else { @is_sure() }
