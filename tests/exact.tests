@@ -1,7 +1,7 @@
 // Compares a Learner's estimates with the exact least-squares fit, when one total is huge.
 import big { Integer }
 import random
-import routes { Learner, Step }
+import routes { Learner, Options, Step }
 import ../core/dag { Dag }
 import ../core/samples { open_paths, random_dag, stages }
 
@@ -50,15 +50,19 @@ fn ExactFit.total(self, path: [Size]) -> F64 {
 
 fn named(path: [Size]) -> List<Text> { path.map(step => "{step}") }
 
-// Reports the runs, and checks each of these paths against the fit of those that were accepted.
-fn expect_exact_fit(graph: Dag, paths: [List<Size>], runs: [Run]) {
+fn learner_on(graph: Dag, options: Options = Options {}) -> Learner {
   steps = List.filled_by(graph.links.size, i => Step {
     name: "{i}",
     from: "{graph.links[i].from}",
     to: "{graph.links[i].to}",
   })
 
-  var learner = Learner.new("{graph.start}", "{graph.finish}", steps), accepted = List<Run>()
+  Learner.new("{graph.start}", "{graph.finish}", steps, options)
+}
+
+// Reports the runs, and checks each of these paths against the fit of those that were accepted.
+fn expect_exact_fit(graph: Dag, paths: [List<Size>], runs: [Run]) {
+  var learner = learner_on(graph), accepted = List<Run>()
   for run in runs {
     names = named(run.path)
     {
@@ -71,7 +75,7 @@ fn expect_exact_fit(graph: Dag, paths: [List<Size>], runs: [Run]) {
     accepted.push(run)
   }
 
-  exact = ExactFit.new(steps.size, accepted)
+  exact = ExactFit.new(graph.links.size, accepted)
   for path in paths {
     if learner.estimate(named(path)) is some(estimate) {
       expect (estimate.total - exact.total(path)).abs() <= 0.01
@@ -135,4 +139,35 @@ test "a total at the limit spoils nothing in a network of twenty stages" {
   runs[rng.below(runs.size)].total = 1e12
   repeat_some(edit rng, edit runs, 15_000)
   expect_exact_fit(stages(20, 3), paths, runs)
+}
+
+test "a total at the limit spoils nothing while it counts, and leaves no trace after" (seed: u32) {
+  set_time_limit(120s)
+  var rng = random.new(seed), remembered = List<Run>()
+  graph = ordinary_graph(edit rng)
+  paths = open_paths(graph, List.filled(graph.links.size, true))
+  batch_size = rng.between(1, 20)
+  if paths.is_empty() { return }
+
+  var learner = learner_on(graph, Options { batch_size })
+  huge_turn = rng.below(2 * batch_size)
+  for turn in 0..4 * batch_size {
+    next = learner.next_path() else panic("no step is closed")
+    path = next.path.map(name => Size(name.to_int() else panic("names are numbers")))
+    total = if turn == huge_turn { 1e12 } else { F64(rng.below(100)) }
+    learner.report(next.path, total)
+    remembered.push(Run { path, total })
+    if remembered.size < 2 * batch_size { continue }
+
+    remembered.remove_range(0, batch_size)
+    exact = ExactFit.new(graph.links.size, remembered)
+    tolerance = if remembered.any(run => run.total == 1e12) { 0.01 } else { 1e-9 }
+    for other in paths {
+      if learner.estimate(named(other)) is some(estimate) {
+        expect (estimate.total - exact.total(other)).abs() <= tolerance
+      } else {
+        expect remembered.all(run => run.path != other)
+      }
+    }
+  }
 }

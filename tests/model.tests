@@ -1,7 +1,7 @@
 // Drives a Learner through its public calls, on random networks, and checks each answer against a
-// list of every path and every trip.
+// list of every path and every trip that's remembered.
 import random
-import routes { Learner, Options, Step, Suggestion }
+import routes { Learner, Options, Step, Suggestion, TripCount }
 import ../core/dag { Dag }
 import ../core/samples { open_paths, random_dag, rank }
 
@@ -117,12 +117,13 @@ fn shuffled_steps(graph: Dag, edit rng: random.Rng) -> List<Step> {
   steps
 }
 
-fn random_options(edit rng: random.Rng) -> Options {
+fn random_options(edit rng: random.Rng, batch_size: TripCount?) -> Options {
   Options {
     min_trips: rng.between(1, 4),
     keeps_exploring: rng.chance(0.5),
     strikes_to_rest: rng.between(1, 3),
     longest_wait: rng.between(1, 9),
+    batch_size,
   }
 }
 
@@ -136,7 +137,12 @@ test "every rule holds when some of those trips fail" (seed: u32) {
   expect_every_rule(seed, failure_rate: [0.15, 0.4, 0.8][seed % 3])
 }
 
-fn expect_every_rule(seed: u32, failure_rate: F64) {
+test "every rule holds when old totals are forgotten" (seed: u32) {
+  set_time_limit(120s)
+  expect_every_rule(seed, failure_rate: [0.0, 0.15, 0.4][seed % 3], batch_size: 1 + seed % 20)
+}
+
+fn expect_every_rule(seed: u32, failure_rate: F64, batch_size: TripCount? = none) {
   var rng = random.new(seed)
   graph = random_dag(edit rng)
   size = graph.links.size
@@ -144,7 +150,7 @@ fn expect_every_rule(seed: u32, failure_rate: F64) {
 
   var is_open = List.filled(size, true), under_way = List<List<Size>>(), trips = List<Trip>()
   every_path = open_paths(graph, is_open)
-  options = random_options(edit rng)
+  options = random_options(edit rng, batch_size)
   var learner = Learner.new("p{graph.start}", "p{graph.finish}", steps, options) catch e {
     expect e is :no_path and every_path.is_empty()
     return
@@ -208,6 +214,13 @@ fn expect_every_rule(seed: u32, failure_rate: F64) {
         learner.report(named(trip.path), trip.total)
         blame.record_total(trip.path)
         trips.push(trip)
+
+        // `trips` begins where a batch does, so this total has filled the next one.
+        if batch_size is some(count) and trips.size == 2 * count {
+          trips.remove_range(0, count)
+          expect_fit(learner, size, every_path, trips)
+          expect_groups(learner, size, trips)
+        }
       }
     }
   }
@@ -216,18 +229,27 @@ fn expect_every_rule(seed: u32, failure_rate: F64) {
   expect_groups(learner, size, trips)
 }
 
+test "while a path keeps working, trips keep getting through" (seed: u32) {
+  set_time_limit(120s)
+  expect_trips_get_through(seed, batch_size: none)
+}
+
+test "they keep getting through when old totals are forgotten" (seed: u32) {
+  set_time_limit(120s)
+  expect_trips_get_through(seed, batch_size: 1 + seed % 20)
+}
+
 // Any paths may be the ones that work, so a step can fail beside one step and not another. The
 // patience is enough for every step to strike out, and then for three turns of the tour for each
 // path.
-test "while a path keeps working, trips keep getting through" (seed: u32) {
-  set_time_limit(120s)
+fn expect_trips_get_through(seed: u32, batch_size: TripCount?) {
   var rng = random.new(seed)
   graph = random_dag(edit rng)
   size = graph.links.size
   paths = open_paths(graph, List.filled(size, true))
   kept = rng.choice(paths) else return
   working = paths.filter(path => path == kept or rng.chance(0.1))
-  options = random_options(edit rng)
+  options = random_options(edit rng, batch_size)
   steps = shuffled_steps(graph, edit rng)
   var learner = Learner.new("p{graph.start}", "p{graph.finish}", steps, options)
   learner.close(
