@@ -1,6 +1,6 @@
 // Times a learner on three layers of servers, each linked to every server in the next layer.
 import random
-import routes { Learner, Step }
+import routes { Learner, Options, Step }
 
 fn mesh(width: Int) -> List<Step> {
   layers: List<List<Text>> = [
@@ -20,13 +20,13 @@ fn mesh(width: Int) -> List<Step> {
   steps
 }
 
-fn measure(width: Int, trip_count: Int) {
+fn measure(width: Int, trip_count: Int, options: Options = Options {}) {
   var rng = random.new(1)
   steps = mesh(width)
   delays = Map.of(steps, step => (step.name, 10.0 + 40.0 * rng.float()))
 
   began = Clock.monotonic()
-  var learner = Learner.new("client", "done", steps)
+  var learner = Learner.new("client", "done", steps, options)
   planned = Clock.monotonic()
 
   var best = List<Text>()
@@ -42,8 +42,8 @@ fn measure(width: Int, trip_count: Int) {
 
   estimate = learner.estimate(best) else panic("the best path has an estimate")
   error = estimate.total - best.sum(step => delays[step])
-  Console.print("{costs.size} steps, {learner.exploring_set().size} paths to explore")
-  Console.print("  new: {planned - began}, step_costs: {ended - traveled}")
+  Console.print("{steps.size} steps, {learner.exploring_set().size} paths to explore")
+  Console.print("  new: {planned - began}, step_costs: {ended - traveled} for {costs.size} steps")
   Console.print("  each of {trip_count} trips: {(traveled - planned) / trip_count}")
   Console.print("  error in the best path's estimate: {error.to_fixed(4)}")
 }
@@ -53,4 +53,9 @@ fn main() {
   measure(10, 20_000)
   measure(20, 5_000)
   measure(32, 5_000)
+
+  for batch_size in [100, 1_000, 100_000] {
+    Console.print("With a batch size of {batch_size}:")
+    measure(5, 1_000_000, Options { batch_size })
+  }
 }
