@@ -9,7 +9,7 @@ pub module
 
 import ./core/dag { Dag }
 import ./core/explorer { Explorer }
-import ./core/memory { Memory }
+import ./core/memory { Memory, Trip }
 import ./core/network { Network }
 import ./core/rests { Rests }
 import ./core/spanner
@@ -62,6 +62,7 @@ pub type Learner {
   }
   claim @rests.strikes.size == @network.steps.size and @rests.options == @explorer.options
   claim @memory.fit.costs.size == @network.steps.size
+  claim @memory.batch_size() == @explorer.options.batch_size
   claim @explorer.paths.size <= @network.steps.size
   claim every path in @explorer.paths { @network.dag.is_open_path(@is_usable, path) }
   claim spanner.covers(@network.dag, @is_usable, @explorer.paths)
@@ -81,7 +82,8 @@ pub type Learner {
       and @explorer.trips_since_revisit == old @explorer.trips_since_revisit
   }
   // The set is only picked again when the usable steps change, and then all of it is looked at.
-  claim every pub method except [next_path] {
+  // `report` has its own claim, since it may also forget.
+  claim every pub method except [next_path, report] {
     if @is_usable == old @is_usable {
       identical(@explorer, old @explorer)
     } else {
@@ -112,6 +114,7 @@ pub fn Learner.new(start: Str, finish: Str, steps: [Step], options: Options = Op
       and result.explorer.trips_since_revisit == 0
   }
 
+  claim if succeeds { result.memory.trips.size == 0 }
   claim if succeeds {
     every name: Text { not result.was_taken(name) and result.strikes_on(name) == 0 }
   }
@@ -255,7 +258,34 @@ pub fn Learner.report(edit self, path: [Text], total: F64) fails PathError | Bad
   // The limit is written out, so that a change to `max_total` can't change the rule with it.
   claim succeeds == (@network.is_path(path) and -1e12 <= total <= 1e12)
   claim if fails { identical(self, old self) }
+
+  // The total is remembered, and if it fills a batch, the batch before that is forgotten.
+  spec forgotten = (old @memory).next_forgets()
   claim if succeeds {
+    identical(
+      @memory.trips,
+      (old @memory.trips)[forgotten..] + [Trip { path: @network.numbered(path), total }],
+    )
+  }
+
+  // Nothing is forgotten unless the caller asked, and never one of the latest n totals. Nor does a
+  // total go on counting after 2n more.
+  claim if succeeds {
+    match @explorer.options.batch_size {
+      none => @memory.trips.size == old @memory.trips.size + 1
+      some(n) => min(old @memory.trips.size + 1, n) <= @memory.trips.size < 2 * n
+    }
+  }
+
+  claim if @is_usable == old @is_usable { @explorer.paths == old @explorer.paths }
+  claim if @is_usable == old @is_usable and (fails or forgotten == 0) {
+    identical(@explorer, old @explorer)
+  } else {
+    @explorer.is_unsure_of_all()
+  }
+
+  // After forgetting, Memory's claims say which steps are together, and which were taken.
+  claim if succeeds and forgotten == 0 {
     every a, first in @network.steps {
       every b, second in @network.steps {
         @memory.groups.are_together(a, b)
@@ -265,7 +295,7 @@ pub fn Learner.report(edit self, path: [Text], total: F64) fails PathError | Bad
     }
   }
 
-  claim if succeeds {
+  claim if succeeds and forgotten == 0 {
     every name: Text {
       @was_taken(name) == ((old self).was_taken(name) or path.has(name))
     }
@@ -275,6 +305,10 @@ pub fn Learner.report(edit self, path: [Text], total: F64) fails PathError | Bad
     every name: Text {
       @strikes_on(name) == if path.has(name) { 0 } else { (old self).strikes_on(name) }
     }
+  }
+
+  claim every number, step in @network.steps {
+    path.has(step.name) or @rests.has_same_wait(old @rests, number)
   }
 
   steps = @network.path_of(path)
@@ -348,10 +382,17 @@ pub fn Learner.estimate(self, path: [Text]) -> Estimate? fails PathError {
 // equally good, it's the one whose costs have the least sum of squares.
 pub fn Learner.step_costs(self) -> List<StepCost> {
   claim every name: Text { result.any(each => each.step == name) == @was_taken(name) }
+  claim every each in result {
+    identical(some(each.cost), @memory.fit.smallest_costs().get(@network.number(each.step)))
+  }
 
   var costs = List<StepCost>()
   for number, cost in @memory.fit.smallest_costs() {
     invariant every each in costs { @was_taken(each.step) }
+    invariant every each in costs {
+      identical(some(each.cost), @memory.fit.smallest_costs().get(@network.number(each.step)))
+    }
+
     invariant every earlier in 0..number {
       if @memory.fit.has_seen(earlier) {
         any each in costs { each.step == @network.steps[earlier].name }

@@ -29,7 +29,7 @@ pub type Fit {
   claim every equation in @equations { equation.has_size(@costs.size) }
 
 pub fn Fit.new(step_count: Size) -> Fit {
-  claim result.costs.size == step_count
+  claim result.costs.size == step_count and result.trip_count == 0
   claim every step: Size { not result.has_seen(step) }
 
   Fit {
@@ -40,7 +40,7 @@ pub fn Fit.new(step_count: Size) -> Fit {
 }
 
 pub fn Fit.add(edit self, path: [Size], total: F64) {
-  claim @costs.size == old @costs.size
+  claim @costs.size == old @costs.size and @trip_count == old @trip_count + 1
   claim every step: Size {
     @has_seen(step) == ((old self).has_seen(step) or path.has(step))
   }

@@ -84,6 +84,7 @@ pub fn Rests.clear(edit self, path: [Size]) -> Bool {
   }
 
   claim result == any step in path { (old self).is_resting(step) }
+  claim every step: Size { path.has(step) or @has_same_wait(old self, step) }
 
   had_resting = @has_resting(path)
   for step in path {
@@ -172,4 +173,9 @@ fn Rests.retry_for(edit self, graph: Dag, is_open: [Bool], step: Size) -> List<S
 // Whether a step is resting, and has waited out its wait. It's only for claims.
 pub spec fn Rests.is_due(self, step: Size) -> Bool {
   @by_step.get(step) is some(rest) and @suggestions - rest.since >= rest.wait
+}
+
+// Whether a step's rest, or lack of one, is just as it was before. It's only for claims.
+pub spec fn Rests.has_same_wait(self, before: Rests, step: Size) -> Bool {
+  @suggestions == before.suggestions and identical(@by_step.get(step), before.by_step.get(step))
 }
