@@ -72,7 +72,7 @@ A step leads from one place to another, and the steps may not form a cycle. A pa
 
 **Report every trip that fails,** with `report_failure`, and the Learner routes around a step that's down. Don't report your timeout as a total, since that skews the estimates. And if you report nothing, a path that's down may soon be the only one that's suggested.
 
-**Keep a penalty near your real totals.** Totals are averaged, so a large one takes a long time to wear off. Closing its step doesn't take it out of the fit, where it can still skew the paths that it was compared with.
+**Keep a penalty near your real totals.** Totals are averaged, so a large one takes a long time to wear off, unless a [batch size](#when-costs-change) has it forgotten. Closing its step doesn't take it out of the fit, where it can still skew the paths that it was compared with.
 
 **Totals go from -1e12 to 1e12,** both included. Any other is refused as a `BadTotal`, and nothing is capped or rescaled. Larger totals need a coarser unit: 1e12 nanoseconds is under 17 minutes.
 
@@ -86,6 +86,33 @@ A Learner is a plain value that does no input or output and the same calls alway
 The exploring set is a smallest set of usable paths of which every usable path is a weighted sum. It's picked so that no weight is beyond ±2, which limits how far noise is multiplied, and it's picked again when the usable steps change.
 
 Its paths are suggested in turn until each has `min_trips` trips' worth of evidence (1 by default). After that you get the path with the lowest estimated total, apart from revisits to the set that get rarer: with d paths in it, n trips include about √(2nd). `Options { min_trips: 20, keeps_exploring: false }` explores harder at first, and makes no revisits.
+
+## When costs change
+By default nothing is forgotten, so after many trips a change takes many more to show. To have only recent totals count, set a batch size of 1 or more, with `Options` in your import:
+
+```stet
+var learner = Learner.new("client", "done", steps, Options { batch_size: 1000 })
+```
+Accepted totals are counted off in batches of that size, whatever their paths. Failures, refused reports and suggestions aren't counted. The report that fills a batch forgets the batch before it, so here the 2,000th total leaves just totals 1,001 to 2,000, and those count until the 3,000th. Every total that's remembered counts as much as any other.
+
+Estimates, their evidence, step costs and inseparable steps are as if a forgotten trip had never been reported. So `estimate` may go back to none, and a wrong total leaves no trace. Forgetting changes no strikes, rests or waits, opens or closes no step, and leaves the count toward revisits as it was.
+
+A path of the exploring set that's left with less than `min_trips` of evidence is explored again, even with revisits off. If trips overlap, the suggestions explore until those totals are in.
+
+**Picking a size.** A smaller one follows a change sooner, and gives noisier estimates.
+- With a size of n, your latest n totals always count, and everything from before a change is gone within 2n. So start with half the number of trips that you can bear to spend on the wrong path.
+- Keep it well above `exploring_set().size` times `min_trips`, such as 20 times that or more, since each batch may spend about that many trips exploring. **At half of that or less, the Learner's own trips never give it enough evidence, and it explores for good.**
+- Most totals are for the best path. As revisits get rare, the others rest on little more than `min_trips` trips each, so if your totals are noisy, raise that too.
+
+We measured these on three stages of three choices, whose exploring set has 7 paths, with noise of 5 ms in each total. They're averages over 40 runs, after the first 20,000 trips. Some 50,000 trips in, a relay became the best by 10 ms.
+
+| `batch_size` | Trips until it's suggested as best | Error in the second best path's estimate | Trips that explore |
+|-:|-:|-:|-:|
+| 30 | 30 | 3.5 ms | 12% |
+| 100 | 150 | 3.3 ms | 4% |
+| 1,000 | 860 | 2.6 ms | 1% |
+| 10,000 | 9,600 | 0.9 ms | 1% |
+| none | over 20,000 | 0.4 ms | 1% |
 
 ## When trips fail
 A failure changes nothing that was learned from totals. It gives each of its steps a strike, unless one of them is already resting, which explains it. A step rests once it has 3 strikes, and then counts as closed for the best path, the exploring set and estimates. A total on any path clears its steps' strikes, and ends their rests.
@@ -113,19 +140,21 @@ Memory, and the time for a trip, grow with the square of the number of steps, an
 | 840 | 0.3 ms | 15 ms | 0.2 s |
 | 2,112 | 7 ms | 0.1 s | 9 s |
 
+A batch size doubles the memory, and makes a trip take two or three times as long, however large the size is. The first `next_path` after forgetting can take as long as the first after a `close`.
+
 Long paths make `new`, `close` and `reopen` slower: with 2,000 steps in 400 stages, each takes about 3 s.
 
 A report that begins or ends a rest takes as long as a `close`, and slows the next `next_path` as much. All the steps of a failing path may rest together and come back one at a time, so one step going down can cost that once for each step of a path.
 
 ## What's proved
-These hold for every call that returns.
+These hold for every call that returns. Trips that have been forgotten don't count in them.
 
 **Suggestions**
 - Every suggestion is a connected path from start to finish that avoids closed steps, and there's a suggestion whenever there's such a path, whatever has failed.
 - A suggestion is a retry just when it takes a resting step, and every retry is marked as exploring.
 - Outside exploration, `estimate` answers for every usable path, and none has a lower total than the suggestion, to the last bit. That holds because `estimate` trusts the exploring set by then. That the trips really fix those totals is only tested.
 - An exploring suggestion that isn't a retry is in the exploring set. Either it has less than `min_trips` of evidence, or it's a revisit.
-- After `new`, and after each change to which steps are usable, it explores until it has found `min_trips` of evidence on every path of the set, to within a millionth of a trip. Working out the evidence is only tested.
+- After `new`, after each change to which steps are usable, and after forgetting, it explores until it has found `min_trips` of evidence on every path of the set, to within a millionth of a trip. Working out the evidence is only tested.
 - After that, apart from retries, it explores just when a revisit is due. That's after k trips on the best path in round k, or never if `keeps_exploring` is off. No retry, `close`, `reopen`, `report` or `report_failure` changes the options or the count toward revisits.
 - The exploring set holds only usable paths, at least one if there are any, and never more than the graph has steps.
 
@@ -139,6 +168,11 @@ These hold for every call that returns.
 - `estimate` answers for a path just when the fit finds that the trips span it, or the path is usable and the exploring set has its evidence. Finding which paths are spanned is only tested.
 - `step_costs` lists just the steps that some trip has taken.
 - `inseparable_steps` lists two steps together exactly when each trip has taken both or neither. It lists no step twice, and none alone.
+
+**Forgetting**
+- The remembered totals are the accepted ones, less each batch whose next has been filled. With no batch size, that's all of them. With a size of n, they include the latest n, and there are fewer than 2n.
+- The fit is, to the last bit, what a new one would be after just the remembered totals. Estimated totals and step costs are worked out from that alone, so a forgotten total has no effect on them.
+- Whether or not it forgets, a report changes no strikes, rests or waits but those of its own steps. It only picks a new exploring set if the usable steps change.
 
 **Changes**
 - `close` and `reopen` change which steps are open exactly as you ask, and no other call changes that.
@@ -156,8 +190,11 @@ These hold for every call that returns.
 - Those use floats, so a path that differs from a spanned one by less than about a millionth counts as spanned. After ten million trips that margin grows with the trips, up to a thousandth. Once the exploring set has its evidence, any usable path counts as spanned, and may add up several such differences.
 - Those margins, and that the fit survives billions of trips, are tested past a million trips by adding their rounding by hand.
 - The exploring set spans the usable paths, with weights within ±2, and has none to spare.
-- A path's evidence grows with its trips, so the first exploration ends.
+- A path's evidence grows with its trips, so exploring ends if enough of them are remembered.
+- How soon a change in costs is followed.
 - The order in which the set's paths are explored and revisited.
 - How the waits grow, that the step that's been due longest goes first, and that its retry avoids other resting steps if it can.
 - How retries vary, and that you're never left on failing paths for good while you report every trip and some open path keeps working.
 - Which networks `new` refuses.
+
+Time and memory are only measured.
