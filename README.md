@@ -101,7 +101,7 @@ A path of the exploring set that's left with less than `min_trips` of evidence i
 
 **Picking a size.** A smaller one follows a change sooner, and gives noisier estimates.
 - With a size of n, your latest n totals always count, and everything from before a change is gone within 2n. So start with half the number of trips that you can bear to spend on the wrong path.
-- Keep it well above `exploring_set().size` times `min_trips`, such as 20 times that or more, since each batch may spend about that many trips exploring. **At half of that or less, the Learner's own trips never give it enough evidence, and it explores for good.**
+- Each batch may spend about `exploring_set().size` times `min_trips` trips exploring, so make it much larger than that number. At 20 times, exploring takes up to about 5% of your trips, besides revisits. **At half of that number or less, the Learner's own trips never give it enough evidence, and it explores for good.**
 - Most totals are for the best path. As revisits get rare, the others rest on little more than `min_trips` trips each, so if your totals are noisy, raise that too.
 
 We measured these on three stages of three choices, whose exploring set has 7 paths, with noise of 5 ms in each total. They're averages over 40 runs, after the first 20,000 trips. Some 50,000 trips in, a relay became the best by 10 ms.
