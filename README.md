@@ -76,7 +76,7 @@ A step leads from one place to another, and the steps may not form a cycle. A pa
 
 **Totals go from -1e12 to 1e12,** both included. Any other is refused as a `BadTotal`, and nothing is capped or rescaled. Larger totals need a coarser unit: 1e12 nanoseconds is under 17 minutes.
 
-The limit is there because rounding spreads a little of each total to other paths, even once its step is closed. On an ordinary network, one total at the limit moves no estimate more than 0.01 from the exact fit, however many trips come before or after it. The most that we've measured is about 0.0003 on the network above, and 0.002 on those of up to 300 steps. It can be more if you pick the paths yourself, and they only just fix the other totals: with one pattern of choices sliding along 30 stages, and no other trips, it reached 15.
+The limit is there because rounding spreads a little of each total to other paths, even once its step is closed. On an ordinary network, with trips that the Learner suggests, one total at the limit moves no estimate more than 0.01 from the exact fit, however many trips come before or after it. The most that we've measured is about 0.0003 on the network above, and 0.002 on those of up to 300 steps. It can be more if you pick the paths yourself, even at random, and they only just fix the other totals. With one pattern of choices sliding along 30 stages, and no other trips, it reached 15. With just 61 random trips through 30 stages of three choices, it reached 44, among estimates of up to 1e14.
 
 **A single step's cost is rarely determined,** even if it's in no group. Adding 5 to every gateway and taking 5 from every relay changes no total. To compare two gateways, compare the `estimate`s of two paths that differ only there. The difference between their `step_costs` only means something if there are two such estimates.
 
@@ -186,7 +186,7 @@ These hold for every call that returns. Trips that have been forgotten don't cou
 
 **Only tested,** mostly on random networks against a list of every path and trip:
 - The estimates, their evidence and the step costs are the least-squares ones. A path has an estimate just when the trips span it, and a step's cost is determined just when they fix it.
-- One total at the limit leaves them within 0.01 of a fit in exact arithmetic. The tests go up to 60 steps, and on the network above, to a million trips.
+- One total at the limit leaves them within 0.01 of a fit in exact arithmetic. The tests go up to 60 steps, and on the network above, to a million trips. Random trips that only just fix the totals are known to break this, as described above.
 - Those use floats, so a path that differs from a spanned one by less than about a millionth counts as spanned. After ten million trips that margin grows with the trips, up to a thousandth. Once the exploring set has its evidence, any usable path counts as spanned, and may add up several such differences.
 - Those margins, and that the fit survives billions of trips, are tested past a million trips by adding their rounding by hand.
 - The exploring set spans the usable paths, with weights within ±2, and has none to spare.
