@@ -147,47 +147,52 @@ Long paths make `new`, `close` and `reopen` slower: with 2,000 steps in 400 stag
 A report that begins or ends a rest takes as long as a `close`, and slows the next `next_path` as much. All the steps of a failing path may rest together and come back one at a time, so one step going down can cost that once for each step of a path.
 
 ## What's proved
-These hold for every call that returns. Trips that have been forgotten don't count in them.
+These hold for every call that returns.
+
+They share one gap: **the arithmetic of the least-squares fit is only tested.** That gives each path's estimated total and its evidence, and finds whether the path is *spanned*, which means that the remembered totals fix its total. So it's proved that you get the path with the lowest estimate, but not that the estimates are right.
 
 **Suggestions**
 - Every suggestion is a connected path from start to finish that avoids closed steps, and there's a suggestion whenever there's such a path, whatever has failed.
 - A suggestion is a retry just when it takes a resting step, and every retry is marked as exploring.
-- Outside exploration, `estimate` answers for every usable path, and none has a lower total than the suggestion, to the last bit. That holds because `estimate` trusts the exploring set by then. That the trips really fix those totals is only tested.
+- Outside exploration, `estimate` answers for every usable path, and none has a lower total than the suggestion, to the last bit.
 - An exploring suggestion that isn't a retry is in the exploring set. Either it has less than `min_trips` of evidence, or it's a revisit.
-- After `new`, after each change to which steps are usable, and after forgetting, it explores until it has found `min_trips` of evidence on every path of the set, to within a millionth of a trip. Working out the evidence is only tested.
-- After that, apart from retries, it explores just when a revisit is due. That's after k trips on the best path in round k, or never if `keeps_exploring` is off. No retry, `close`, `reopen`, `report` or `report_failure` changes the options or the count toward revisits.
+- After `new`, after each change to which steps are usable, and after forgetting, it explores until it has found `min_trips` of evidence on every path of the set, to within a millionth of a trip.
+- After that, apart from retries, it explores just when a revisit is due. In the kth round of revisits to the set, one is due after every k suggestions of the best path. None is if `keeps_exploring` is off.
+- No retry, `close`, `reopen`, `report` or `report_failure` changes the options or the count toward revisits.
 - The exploring set holds only usable paths, at least one if there are any, and never more than the graph has steps.
 
 **Failures**
-- `report_failure` accepts exactly the paths. It gives each of their steps one strike, or none if one of them is resting, and an accepted total clears its steps' strikes. Nothing else changes any strikes.
+- `report_failure` accepts every path from start to finish, and nothing else. It gives each step of the path one strike, or none if one of them is resting. An accepted total clears its steps' strikes. Nothing else changes any strikes.
 - `resting_steps` lists just the steps that have `strikes_to_rest` strikes. Their order is only tested.
-- While there's a usable path, retries never come in a row, and each takes a step that's due. Unless the last suggestion was a retry, there's one whenever an open path has a step that's due. Counting the waits that make a step due is only tested.
+- While there's a usable path, retries never come in a row, and each takes a step that's due. If an open path has a step that's due, the next suggestion is a retry, unless the last one was. Counting the waits that make a step due is only tested.
 - `close` and `reopen` change no strikes, rests or waits.
 
 **What's learned**
-- `estimate` answers for a path just when the fit finds that the trips span it, or the path is usable and the exploring set has its evidence. Finding which paths are spanned is only tested.
+
+Here a trip only counts if its total is remembered, so one that failed or was forgotten doesn't.
+- `estimate` answers just for the paths that the fit finds to be spanned, and for every usable path once `next_path` has found enough evidence on the whole exploring set. That the totals really fix all of those is only tested.
 - `step_costs` lists just the steps that some trip has taken.
 - `inseparable_steps` lists two steps together exactly when each trip has taken both or neither. It lists no step twice, and none alone.
 
 **Forgetting**
-- The remembered totals are the accepted ones, less each batch whose next has been filled. With no batch size, that's all of them. With a size of n, they include the latest n, and there are fewer than 2n.
-- The fit is, to the last bit, what a new one would be after just the remembered totals. Estimated totals and step costs are worked out from that alone, so a forgotten total has no effect on them.
+- With no batch size, every accepted total is remembered. With a size of n, a batch is forgotten just when the next one fills, so the latest n totals are always remembered, and fewer than 2n in all.
+- A forgotten total has no effect on any estimated total or step cost. They're worked out from a fit that is, to the last bit, what a new Learner's would be after just the remembered totals.
 - Whether or not it forgets, a report changes no strikes, rests or waits but those of its own steps. It only picks a new exploring set if the usable steps change.
 
 **Changes**
 - `close` and `reopen` change which steps are open exactly as you ask, and no other call changes that.
-- `report` accepts exactly the paths with a total from -1e12 to 1e12, and no other call changes the fit or the groups. A refused `report`, `report_failure`, `close` or `reopen` changes nothing.
+- `report` accepts exactly the paths with a total from -1e12 to 1e12, and no other call changes the fit or which steps are inseparable. A refused `report`, `report_failure`, `close` or `reopen` changes nothing.
 
 **Checked at run time,** with a panic if it's ever false:
-- The exploring set takes every step that's on a usable path. Given that, it's proved that no path with an untried step has an estimate, and that exploration goes on while a usable path has one. So an untried step never counts as costing nothing.
+- The exploring set takes every step that's on a usable path. Given that, it's proved that a step with no remembered total never counts as costing nothing: no path through it has an estimate, and exploration goes on while it's on a usable path.
 - `new`'s numbering of places and steps matches your description.
-- Each fitted cost is finite.
+- The costs that estimates are added up from are finite. Those that `step_costs` returns aren't checked.
 - A step that's picked for a retry is on an open path.
 
 **Only tested,** mostly on random networks against a list of every path and trip:
 - The estimates, their evidence and the step costs are the least-squares ones. A path has an estimate just when the trips span it, and a step's cost is determined just when they fix it.
-- One total at the limit leaves them within 0.01 of a fit in exact arithmetic. The tests go up to 60 steps, and on the network above, to a million trips. Random trips that only just fix the totals are known to break this, as described above.
-- Those use floats, so a path that differs from a spanned one by less than about a millionth counts as spanned. After ten million trips that margin grows with the trips, up to a thousandth. Once the exploring set has its evidence, any usable path counts as spanned, and may add up several such differences.
+- One total at the limit leaves them within 0.01 of a fit in exact arithmetic. The tests go up to 60 steps, and on the network above, to a million trips. **This is known to fail** on random trips that only just fix the totals, and on long networks even with the Learner's own trips (see REVIEWS.md).
+- The fit uses floats, so a path that differs from a spanned one by less than about a millionth counts as spanned. After ten million trips that margin grows with the trips, up to a thousandth. Once the exploring set has its evidence, any usable path counts as spanned, and may add up several such differences.
 - Those margins, and that the fit survives billions of trips, are tested past a million trips by adding their rounding by hand.
 - The exploring set spans the usable paths, with weights within ±2, and has none to spare.
 - A path's evidence grows with its trips, so exploring ends if enough of them are remembered.
