@@ -29,3 +29,35 @@ README.md or NOTES.md names each of these. "Three stages" is the network of the 
 - **A batch size that's too small is accepted without warning.** On three stages, sizes of 1 and 3 explored on every trip, 4 on 88% and 7 on 51%.
 - **Overlapping trips need a larger batch than README.md's advice gives.** On three stages, its "20 times" is 140. That explored on 4% of trips with prompt reports, 11% with 10 trips under way, and 63% with 100.
 - **A failure that's never reported is suggested again and again.** With one relay of three stages down, it got 994 of the first 1,000 trips.
+
+## 2027-01-09, at d9413ac
+One new bug: a path that works can be lost for good. The bug above is still open.
+
+**Tried,** through callers that aren't committed, where the review above didn't look:
+- 21 regular shapes of network, such as grids, ladders, meshes and hypercubes, of about 300 and 1,500 steps, in order and shuffled. The exploring set's size, the estimates and the best path all matched the known costs.
+- About 1,900 networks of those shapes with up to 320 steps, mixing outages, lost trips, closing, random reports and batch sizes. None of 258,000 estimates was off by a billionth.
+- Recovery from outages, with other steps still down, and with choices that only work in certain pairs.
+- Time and memory over 1.7 million trips, which stayed flat, and README.md's "20 times" advice with `min_trips` up to 20, which held with prompt reports.
+- Use from another project: `stet add`, README.md's example, 50 tasks sharing a Learner, a test and a release. Also the errors' messages, and the same calls in separate runs.
+
+### Bug: steps that only work together never come back, so the best path is lost for good
+README.md says in bold that a step that fails "only beside a certain other step, keeps coming back", and that you have to close it to keep it out. Here two such steps stay out for good, though the path through both works and is the cheapest. A real case is a gateway that can only reach its own region's backend.
+
+Use README.md's network and the default options. north > old takes 40 and south > new takes 24, while north > new and south > old always fail. Each trip is a `next_path` and then a `report` or `report_failure`.
+
+| Input | What it did |
+|-|-|
+| From a new Learner, run 200,000 trips. | It never suggested south > new. `south` and `new` rested from trip 8 on, and all 1,570 retries after that took a path that fails. |
+| Run 1,000 trips in which all four paths work, and 1,000 as above, of which 967 take south > new. Report three failures on south > new, as for a short outage. Run 200,000 more. | It never suggested south > new again, though it still estimated it at 24. It gave north > old, at 40, as the best. |
+
+The right answer is that south > new is tried sooner or later, and is then the best path. Closing and reopening the two steps didn't help, but reporting one total for that path by hand did. README.md also says that a retry "takes no other resting step if it can", and the program keeps that rule, so the two statements conflict here.
+
+### More known gaps that could hurt, for the owner to decide
+README.md or NOTES.md names each of these, or the rule that leads to it. Medians are of 15 runs, with the steps that are down picked at random.
+- **Three stray failures can become a long outage, if other steps are down.** Put one step that every path takes before ten stages of three choices, with two down in each stage. After 10,000 trips, fail three in a row. The path that had been working still works, but a median of 28,000 trips in a row failed before it was tried again, and at worst 99,000. With just one down in each stage, the median was 98 on ten stages, and 187,000 on 30.
+- **A repaired branch of two steps is slow to come back, if other steps are down.** Before ten stages of three with one down in each, it took a median of 13,000 trips, where a branch of one step took 200 at most. With 20 stages, 11 runs in 15 were still waiting after a million trips.
+- **One timeout that's reported as a total can cost a million trips.** On three stages, after 1,000 trips, I reported 30,000 once for the path of 12, 24 and 35. The next million trips averaged 73, where the best path takes 66.
+- **With revisits off, noise often hides the best path for good.** On three stages, with noise of 5 and the default `min_trips`, 64 runs in 200 were on a worse path after 10,000 trips. With revisits on, none was.
+- **One server that's down fails trips for as long as it's down, once for each resting link.** In bench/main.stet's network of 840 steps, 7% of trips were still failing after the first 10,000.
+- **A short outage stalls a wide network too.** With the bench's 2,112 steps, 100 failed trips and the 100 after them took 80 s, where 200 trips usually take 1 or 2.
+- **Hand-picked trips can miss the exact fit with ordinary totals.** On 400 stages of two choices, I reported one base path, and for each stage a path that leaves it there and at random in the next 11. The exact fit gives each path its own total. With noise of 5, one was off by 8.5. Up to 100 stages, none was off by a millionth.
