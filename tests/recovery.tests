@@ -1,0 +1,54 @@
+// Paths that work have to come back after failures, however many other steps are down.
+import routes { Learner, Step }
+
+// The step "2:0" is the first choice in the third stage.
+fn stages(count: Size) -> List<Step> {
+  List.filled_by(3 * count, i => Step {
+    name: "{i / 3}:{i % 3}",
+    from: "p{i / 3}",
+    to: "p{i / 3 + 1}",
+  })
+}
+
+// The path that takes the choice `i + shift`, modulo 3, in each stage i.
+fn diagonal(stage_count: Size, shift: Int) -> List<Text> {
+  List.filled_by(stage_count, i => "{i}:{(i + shift) % 3}")
+}
+
+fn true_total(path: [Text]) -> F64 { path.sum(step => 1.0 + F64(step[step.size - 1] - '0')) }
+
+// Runs trips, and returns their paths.
+fn Learner.run(edit self, count: Size, works: fn(List<Text>) -> Bool) -> List<List<Text>> {
+  List.filled_by(count, _ => {
+    path = @next_path()?.path else panic("some path is open")
+    if works(path) { @report(path, true_total(path)) } else { @report_failure(path) }
+    path
+  })
+}
+
+fn Learner.strike_out(edit self, path: [Text]) {
+  for _ in 0..3 { @report_failure(path) }
+}
+
+// Has just this step rest, of all those on a path that takes it in place of `path[at]`.
+fn Learner.rest_beside(edit self, path: [Text], at: Size, step: Text) {
+  @strike_out(path[..at] + [step] + path[at + 1..])
+  @report(path, true_total(path))
+}
+
+test "the only path that works is back within four trips of an outage, unless it's closed" {
+  var learner = Learner.new("p0", "p10", stages(10))
+  working = diagonal(10, 0)
+  for shift in [1, 2] {
+    for at, step in diagonal(10, shift) { learner.rest_beside(working, at, step) }
+  }
+
+  _ = learner.run(1000, path => path == working)
+  if each(true, false) { learner.strike_out(working) } else { _ = learner.run(500, _ => false) }
+  expect learner.resting_steps().size == 30
+
+  var closed = copy learner
+  closed.close(["4:1"])
+  expect closed.run(1000, path => path == working).all(path => not path.has("4:1"))
+  expect learner.run(4, path => path == working).has(working)
+}
