@@ -48,11 +48,14 @@ data Timer { wait: Int = 1, waited: Int = 0 }
 
 // Strikes, rests and retries, as README.md gives them. After a tie, a retry's path may not show
 // which step it was for, so `guesses` has each list of timers that fits what's been seen.
+// `misses` counts the retries in a row that could have fallen back on the latest total's path.
 type Blame {
   options: Options,
   strikes: List<Int>,
   guesses: List<List<Timer>>,
   was_retry: Bool = false,
+  latest: List<Size> = [],
+  misses: Int = 0,
 }
 
 fn Blame.new(options: Options, size: Size) -> Blame {
@@ -73,11 +76,19 @@ fn Blame.record_failure(edit self, path: [Size]) {
 
 fn Blame.record_total(edit self, path: [Size]) {
   for step in path { @strikes[step] = 0 }
+  if path != @latest { @misses = 0 }
+  @latest = path
 }
 
 fn Blame.expect_fits(edit self, next: Suggestion, open: [List<Size>]) {
   path = numbered(next.path)
   is_blocked = open.all(other => not @resting_among(other).is_empty())
+  if is_blocked and open.has(@latest) {
+    @misses = if path == @latest { 0 } else { @misses + 1 }
+  }
+
+  expect @misses < 4
+
   reachable = @resting_among(open.flat_map(other => other))
   var guesses = Set<List<Timer>>()
   for timers in @guesses {
@@ -277,6 +288,41 @@ fn expect_trips_get_through(seed: u32, batch_size: TripCount?) {
     }
 
     expect failures_in_a_row <= patience
+  }
+}
+
+// Totals end an outage now and then, which mustn't keep any path from its turn in the next ones.
+test "while no path is usable, retries take the latest total's path and every other" (seed: u32) {
+  set_time_limit(120s)
+  var rng = random.new(seed)
+  graph = random_dag(edit rng)
+  size = graph.links.size
+  is_open = graph.links.map(_ => rng.chance(0.9))
+  every_path = open_paths(graph, List.filled(size, true))
+  open = open_paths(graph, is_open)
+  if open.is_empty() { return }
+
+  options = random_options(edit rng, batch_size: none)
+  steps = shuffled_steps(graph, edit rng)
+  var learner = Learner.new("p{graph.start}", "p{graph.finish}", steps, options)
+  learner.close(named(List<Size>.filled_by(size, step => step).filter(step => not is_open[step])))
+
+  var retries = List<List<Size>>()
+  while retries.size < 8 * open.size {
+    latest = every_path[rng.below(every_path.size)]
+    learner.report(named(latest), rng.normal())
+    while learner.exploring_set().first() is some(usable) { learner.report_failure(usable) }
+
+    outage = List.filled_by(rng.between(1, 12), _ => numbered(learner.next_path()?.path else []))
+    if open.has(latest) {
+      for end in 4..=outage.size { expect outage[end - 4..end].has(latest) }
+    }
+
+    retries.extend(outage)
+  }
+
+  for end in 4 * open.size..=retries.size {
+    expect Set.of(retries[end - 4 * open.size..end]) == Set.of(open)
   }
 }
 
