@@ -19,7 +19,7 @@ A path is *open* if it has no closed step, and *usable* if it has no resting ste
 10. A total is accepted just when it's a number within ±1e12 and its path is a path. A failure is accepted just when its path is a path.
 11. A path that the remembered totals say too little about gets no estimate, by the margins that README.md gives, however many trips I've reported.
 12. Failures never change what was learned from totals.
-13. While I report every trip and some open path keeps working, I'm never left on failing paths for good.
+13. While I report every trip and some open path keeps working, I'm never left on failing paths for good. While no path is usable, at least one retry in every four takes the path of my latest accepted total, if that's open, and with n open paths, any 4n of these retries take them all.
 14. Closing and reopening change no strikes, rests or waits, and the end of a rest never reopens a step that I closed.
 15. The same calls always get the same answers.
 16. With no batch size, nothing is forgotten. With a size of n, accepted totals are counted off in batches of n, and the one that fills a batch forgets the batch before it. So my latest n totals always count.
@@ -34,7 +34,7 @@ A path is *open* if it has no closed step, and *usable* if it has no resting ste
 - A wait is counted in suggestions, retries included, since the rest began or since the step's last retry. A `next_path` that returns none isn't a suggestion.
 - A retry that's due comes before any other exploring.
 - A retry that can't avoid other resting steps may take any open path through its step. It changes no other step's wait.
-- A retry that's made because no path is usable isn't any step's last retry.
+- A retry that's made because no path is usable isn't any step's first or last retry. The count of one in four carries on from one outage to the next, so an outage's first retry needn't take the latest total's path.
 - Two choices that no trips compare, such as gateways that have never shared a backend, aren't listed as inseparable.
 - A step that's on no path from start to finish is accepted, and never suggested. A cycle is refused even if no trip could reach it, and so is a start that's also the finish.
 - A trip may be reported after one of its steps has closed, and `estimate` answers for closed paths too.

@@ -121,7 +121,7 @@ Only a retry takes a resting step. It's marked with both `is_exploring` and `is_
 - A resting step is due for a retry after a wait of 1 suggestion. Each retry for it doubles the wait, up to 256, whether or not you report that trip.
 - The step that's been due longest goes first, but never straight after another retry. One whose every path has a closed step is passed over, and stays due.
 - A retry takes no other resting step if it can, and varies its other steps.
-- If no open path is usable, every suggestion is a retry, and doubles no wait. With n open paths, any 3n of these take them all.
+- If no open path is usable, every suggestion is a retry, and doubles no wait. At least one in every four of these takes the path of your latest accepted total, if that's open. With n open paths, any 4n of them take them all.
 - Retries go on when revisits are off, and don't affect the count toward revisits.
 
 `Options { strikes_to_rest: 1, longest_wait: 16 }` gives up on a step sooner, and notices sooner that it's back. Each has to be at least 1.

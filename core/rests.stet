@@ -10,13 +10,18 @@ type Rest { since: Size, wait: TripCount = 1, tour: Tour }
 
 fn Rest.due_at(self) -> Int { @since + @wait }
 
-// `tour` is for the retries that are for no one step.
+// While no path is usable, retries are for no one step. They take `latest`, the path of the latest
+// total, and then `tour` has this many turns before they take it again.
+const tour_turns = 3
+
 pub type Rests {
   pub readonly options: Options,
   pub readonly strikes: List<Size>,
   by_step: Map<Size, Rest> = Map(),
   pub readonly suggestions: Size = 0,
   pub readonly was_retry: Bool = false,
+  pub readonly latest: List<Size>? = none,
+  pub readonly turns_until_latest: Size = 0,
   tour: Tour = Tour.new(0),
 }
   claim every step: Size {
@@ -77,7 +82,8 @@ pub fn Rests.strike(edit self, path: [Size]) -> Bool {
   @has_resting(path)
 }
 
-// Clears the strikes and ends the rests of a trip's steps. Returns whether any rest ended.
+// Clears the strikes and ends the rests of a trip's steps, and keeps its path to fall back on.
+// Returns whether any rest ended.
 pub fn Rests.clear(edit self, path: [Size]) -> Bool {
   claim every step in 0..@strikes.size {
     @strikes[step] == if path.has(step) { 0 } else { (old @strikes)[step] }
@@ -86,6 +92,7 @@ pub fn Rests.clear(edit self, path: [Size]) -> Bool {
   claim result == any step in path { (old self).is_resting(step) }
   claim every step: Size { path.has(step) or @has_same_wait(old self, step) }
 
+  @latest = path
   had_resting = @has_resting(path)
   for step in path {
     @strikes[step] = 0
@@ -118,7 +125,7 @@ pub fn Rests.next(edit self, graph: Dag, is_open: [Bool], is_blocked: Bool) -> L
 
   var retry: List<Size>? = none
   if is_blocked {
-    retry = try @tour.next(graph, is_open)
+    retry = try @blocked_retry(graph, is_open)
   } else if not @was_retry and @longest_due(graph, is_open) is some(step) {
     retry = @retry_for(graph, is_open, step)
   }
@@ -126,6 +133,21 @@ pub fn Rests.next(edit self, graph: Dag, is_open: [Bool], is_blocked: Bool) -> L
   @suggestions += 1
   @was_retry = retry is not none
   retry
+}
+
+// The path that worked last is the likeliest to work again, and the tour alone could take as many
+// turns to reach it as there are paths.
+fn Rests.blocked_retry(edit self, graph: Dag, is_open: [Bool]) -> List<Size>? {
+  require is_open.size == graph.links.size
+
+  if @turns_until_latest == 0 and @latest is some(path) and path.all(step => is_open[step]) {
+    @turns_until_latest = tour_turns
+    return path
+  }
+
+  path = try @tour.next(graph, is_open)
+  if @turns_until_latest > 0 { @turns_until_latest -= 1 }
+  path
 }
 
 // The step that's been due longest, of those that an open path takes.

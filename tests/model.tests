@@ -251,8 +251,7 @@ test "they keep getting through when old totals are forgotten" (seed: u32) {
 }
 
 // Any paths may be the ones that work, so a step can fail beside one step and not another. The
-// patience is enough for every step to strike out, and then for three turns of the tour for each
-// path.
+// patience is enough for every step to strike out, and then for four retries for each path.
 fn expect_trips_get_through(seed: u32, batch_size: TripCount?) {
   var rng = random.new(seed)
   graph = random_dag(edit rng)
@@ -272,7 +271,7 @@ fn expect_trips_get_through(seed: u32, batch_size: TripCount?) {
   )
 
   lag = rng.below(4)
-  patience = (lag + 2) * size * options.strikes_to_rest + 3 * paths.size
+  patience = (lag + 2) * size * options.strikes_to_rest + 4 * paths.size
   var under_way = List<List<Text>>(), failures_in_a_row = 0
   for _ in 0..2 * patience {
     under_way.push(learner.next_path()?.path else panic("a path is open"))

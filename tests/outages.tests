@@ -99,7 +99,7 @@ test "after everything has failed, the one path that works is found" {
   var learner = stages(3)
   expect learner.failures_until(["no such step"], 200) == 200
   working: List<Text> = ["0:{each(0..3)}", "1:{each(0..3)}", "2:{each(0..3)}"]
-  expect learner.failures_until(working, 500) < 500
+  expect learner.failures_until(working, 500) < 108
 }
 
 test "so is a way through ten stages, with one choice working in the first and one in the last" {
