@@ -15,7 +15,15 @@ fn diagonal(stage_count: Size, shift: Int) -> List<Text> {
   List.filled_by(stage_count, i => "{i}:{(i + shift) % 3}")
 }
 
-fn true_total(path: [Text]) -> F64 { path.sum(step => 1.0 + F64(step[step.size - 1] - '0')) }
+table delay(step: Str) -> F64 {
+  "slow"     => 50.0
+  "a" or "b" => 5.0
+  else       => 1.0 + F64(step[step.size - 1] - '0')
+}
+
+fn true_total(path: [Text]) -> F64 { path.sum(step => delay(step)) }
+
+fn avoids(path: [Text], steps: [Text]) -> Bool { not path.any(step => steps.has(step)) }
 
 // Runs trips, and returns their paths.
 fn Learner.run(edit self, count: Size, works: fn(List<Text>) -> Bool) -> List<List<Text>> {
@@ -51,4 +59,27 @@ test "the only path that works is back within four trips of an outage, unless it
   closed.close(["4:1"])
   expect closed.run(1000, path => path == working).all(path => not path.has("4:1"))
   expect learner.run(4, path => path == working).has(working)
+}
+
+test "a repaired branch of two steps is soon back, though other steps are down" {
+  set_time_limit(120s)
+  stage_count = each(10, 20)
+  branches: List<Step> = [
+    Step { name: "slow", from: "client", to: "p0" },
+    Step { name: "a", from: "client", to: "midway" },
+    Step { name: "b", from: "midway", to: "p0" },
+  ]
+  var learner = Learner.new("client", "p{stage_count}", branches + stages(stage_count))
+  _ = learner.run(1000, _ => true)
+
+  down = diagonal(stage_count, 0)
+  for at, step in down {
+    learner.rest_beside(["slow"] + diagonal(stage_count, 1), at + 1, step)
+  }
+
+  _ = learner.run(5000, path => avoids(path, down + ["a"]))
+  expect learner.resting_steps() == ["a", "b"] + down
+
+  trips = learner.run(600, path => avoids(path, down))
+  expect trips.any(path => path.has("a") and avoids(path, down))
 }
