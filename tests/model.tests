@@ -43,8 +43,9 @@ fn Schedule.take_turn(edit self, learner: Learner) -> List<List<Text>> {
   [due]
 }
 
-// A step's wait, and how many suggestions it has waited. They only matter while it rests.
-data Timer { wait: Int = 1, waited: Int = 0 }
+// A step's wait, how many suggestions it has waited, and whether its last retry took as few resting
+// steps as it could. They only matter while it rests.
+data Timer { wait: Int = 1, waited: Int = 0, took_fewest: Bool = false }
 
 // Strikes, rests and retries, as README.md gives them. After a tie, a retry's path may not show
 // which step it was for, so `guesses` has each list of timers that fits what's been seen.
@@ -106,8 +107,12 @@ fn Blame.expect_fits(edit self, next: Suggestion, open: [List<Size>]) {
       can_go_alone = open.any(other => @resting_among(other) == [step])
       if can_go_alone and @resting_among(path) != [step] { continue }
 
+      through = open.filter(other => other.has(step))
+      took_fewest = through.all(other => @resting_among(path).size <= @resting_among(other).size)
+      if not (took_fewest or timers[step].took_fewest) { continue }
+
       var retried = copy later
-      retried[step] = Timer { wait: min(2 * timers[step].wait, @options.longest_wait) }
+      retried[step] = Timer { wait: min(2 * timers[step].wait, @options.longest_wait), took_fewest }
       guesses.add(retried)
     }
   }
