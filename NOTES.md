@@ -26,6 +26,7 @@ A path is *open* if it has no closed step, and *usable* if it has no resting ste
 17. Once it's forgotten, a total has no effect on any estimated total, evidence or step cost, however large it was.
 18. Forgetting changes no strikes, rests or waits, and opens or closes no step.
 19. Memory and the time for a trip don't grow with the number of trips, or with the batch size.
+20. A step's first retry, and at least every second one after that, takes as few other resting steps as it can.
 
 ## Other rules
 - `report` takes every total as a real one, including a timeout. A trip that's never reported teaches nothing, and gives no strike.
@@ -33,7 +34,7 @@ A path is *open* if it has no closed step, and *usable* if it has no resting ste
 - Reports count in the order that they arrive, so a late total ends a rest that began after its trip did.
 - A wait is counted in suggestions, retries included, since the rest began or since the step's last retry. A `next_path` that returns none isn't a suggestion.
 - A retry that's due comes before any other exploring.
-- A retry that can't avoid other resting steps may take any open path through its step. It changes no other step's wait.
+- A retry for one step changes no other step's wait, even if it takes that step too.
 - A retry that's made because no path is usable isn't any step's first or last retry. The count of one in four carries on from one outage to the next, so an outage's first retry needn't take the latest total's path.
 - Two choices that no trips compare, such as gateways that have never shared a backend, aren't listed as inseparable.
 - A step that's on no path from start to finish is accepted, and never suggested. A cycle is refused even if no trip could reach it, and so is a start that's also the finish.

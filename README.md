@@ -120,7 +120,7 @@ A failure changes nothing that was learned from totals. It gives each of its ste
 Only a retry takes a resting step. It's marked with both `is_exploring` and `is_retry`, and you report it like any other trip.
 - A resting step is due for a retry after a wait of 1 suggestion. Each retry for it doubles the wait, up to 256, whether or not you report that trip.
 - The step that's been due longest goes first, but never straight after another retry. One whose every path has a closed step is passed over, and stays due.
-- A retry takes no other resting step if it can, and varies its other steps.
+- A retry takes as few other resting steps as it can, and varies its other steps.
 - If no open path is usable, every suggestion is a retry, and doubles no wait. At least one in every four of these takes the path of your latest accepted total, if that's open. With n open paths, any 4n of them take them all.
 - Retries go on when revisits are off, and don't affect the count toward revisits.
 
@@ -198,7 +198,7 @@ Here a trip only counts if its total is remembered, so one that failed or was fo
 - A path's evidence grows with its trips, so exploring ends if enough of them are remembered.
 - How soon a change in costs is followed.
 - The order in which the set's paths are explored and revisited.
-- How the waits grow, that the step that's been due longest goes first, and that its retry avoids other resting steps if it can.
+- How the waits grow, that the step that's been due longest goes first, and that its retry takes as few other resting steps as it can.
 - How retries vary, and that you're never left on failing paths for good while you report every trip and some open path keeps working.
 - Which networks `new` refuses.
 

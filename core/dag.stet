@@ -108,6 +108,25 @@ fn Dag.best_onward(self, is_open: [Bool], costs: [Cost]) -> List<Onward?> {
   best
 }
 
+// Closes each step that isn't a best way on from its place, so that the paths left are the cheapest
+// ones. Rounding can break a tie, unless the costs are whole numbers.
+pub fn Dag.only_cheapest(self, is_open: [Bool], costs: [Cost]) -> List<Bool> {
+  require is_open.size == @links.size, costs.size == @links.size
+
+  claim result.size == @links.size
+  claim every step in 0..@links.size {
+    if result[step] { is_open[step] }
+  }
+
+  best = @best_onward(is_open, costs)
+  List.filled_by(@links.size, step => {
+    is_open[step]
+      and best[@links[step].from] is some(onward)
+      and best[@links[step].to] is some(rest)
+      and onward.cost == costs[step] + rest.cost
+  })
+}
+
 // Says of each step whether some open path takes it.
 pub fn Dag.steps_on_paths(self, is_open: [Bool]) -> List<Bool> {
   require is_open.size == @links.size

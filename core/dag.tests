@@ -24,6 +24,16 @@ test "no path is cheaper than the one that's found" (seed: u32) {
   }
 }
 
+test "with whole costs, the paths that are left as cheapest are all those that tie" (seed: u32) {
+  var rng = random.new(seed)
+  graph = random_dag(edit rng)
+  is_open = graph.links.map(_ => rng.chance(0.85))
+  costs = graph.links.map(_ => Cost(F64(rng.between(-1, 1))))
+  paths = open_paths(graph, is_open)
+  expect open_paths(graph, graph.only_cheapest(is_open, costs))
+    == paths.filter(path => paths.all(other => total_cost(costs, path) <= total_cost(costs, other)))
+}
+
 test "a step is on a path just when an open path takes it" (seed: u32) {
   var rng = random.new(seed)
   graph = random_dag(edit rng)

@@ -1,6 +1,6 @@
 // Keeps count of the failures that each step has been in, and rests the steps that have too many.
 // Decides when to retry those, and on which path.
-import ./dag { Dag }
+import ./dag { Cost, Dag }
 import ./explorer { Options, TripCount }
 import ./tour { Tour }
 
@@ -171,8 +171,8 @@ fn Rests.longest_due(self, graph: Dag, is_open: [Bool]) -> Size? {
   due.filter(step => is_on_path[step]).min_by(step => @by_step[step].due_at())
 }
 
-// Picks a path through a resting step, and starts its next wait. With no other resting step on the
-// path, a failure can't be the fault of one that's already known to be down.
+// Picks a path through a resting step, and starts its next wait. The fewer other resting steps it
+// takes, the less likely it is to fail by the fault of one that's already known to be down.
 fn Rests.retry_for(edit self, graph: Dag, is_open: [Bool], step: Size) -> List<Size> {
   require is_open.size == graph.links.size, step < graph.links.size
   proved require graph.start <= graph.links[step].from < graph.finish
@@ -181,14 +181,12 @@ fn Rests.retry_for(edit self, graph: Dag, is_open: [Bool], step: Size) -> List<S
   claim graph.is_open_path(is_open, result) and result.has(step)
 
   through = graph.only_through(is_open, step)
-  var alone = @usable(through)
-  alone[step] = through[step]
+  costs = List<Cost>.filled_by(through.size, other => if @is_resting(other) { 1.0 } else { 0.0 })
 
   edit rest = @by_step[step]
   rest.since = @suggestions + 1
   rest.wait = min(2 * rest.wait, @options.longest_wait)
-  rest.tour.next(graph, alone)
-    else rest.tour.next(graph, through)
+  rest.tour.next(graph, graph.only_cheapest(through, costs))
     else panic("an open path takes the step")
 }
 
