@@ -1,5 +1,5 @@
 // Paths that work have to come back after failures, however many other steps are down.
-import routes { Learner, Step }
+import routes { Learner, Options, Step }
 
 // The step "2:0" is the first choice in the third stage.
 fn stages(count: Size) -> List<Step> {
@@ -16,6 +16,10 @@ fn diagonal(stage_count: Size, shift: Int) -> List<Text> {
 }
 
 table delay(step: Str) -> F64 {
+  "north"    => 10.0
+  "south"    => 4.0
+  "old"      => 30.0
+  "new"      => 20.0
   "slow"     => 50.0
   "a" or "b" => 5.0
   else       => 1.0 + F64(step[step.size - 1] - '0')
@@ -82,4 +86,50 @@ test "a repaired branch of two steps is soon back, though other steps are down" 
 
   trips = learner.run(600, path => avoids(path, down))
   expect trips.any(path => path.has("a") and avoids(path, down))
+}
+
+// README.md's network. Retries vary by the order of the steps, so this tries each.
+fn two_by_two(options: Options = Options {}) -> Learner {
+  var gateways: List<Text> = ["north", "south"], backends: List<Text> = ["old", "new"]
+  if each(false, true) { gateways.reverse() }
+  if each(false, true) { backends.reverse() }
+  steps = gateways.map(name => Step { name, from: "client", to: "hub" })
+    + backends.map(name => Step { name, from: "hub", to: "done" })
+
+  Learner.new("client", "done", steps, options)
+}
+
+// Each gateway can only reach its own region's backend.
+fn is_in_one_region(path: [Text]) -> Bool { path.has("north") == path.has("old") }
+
+const best_path: List<Text> = ["south", "new"]
+
+// The trips that follow three stray failures on the best path, once the crossed paths are down.
+fn trips_after_stray_failures(options: Options) -> List<List<Text>> {
+  var learner = two_by_two(options)
+  _ = learner.run(1000, _ => true)
+  _ = learner.run(1000, is_in_one_region)
+  learner.strike_out(best_path)
+  learner.run(20_000, is_in_one_region)
+}
+
+test "steps that only work together come back, and their path is the best again" {
+  set_time_limit(120s)
+  trips = trips_after_stray_failures(Options {})
+  expect trips[..5000].has(best_path)
+  expect trips[10_000..].count(path => path == best_path) >= 9000
+  expect trips.count(path => not is_in_one_region(path)) <= 400
+}
+
+test "they're tried, and few trips fail, even if the crossed paths have no remembered total" {
+  set_time_limit(120s)
+  trips = if each(true, false) {
+    var learner = two_by_two()
+    learner.run(20_000, is_in_one_region)
+  } else {
+    trips_after_stray_failures(Options { batch_size: 1000 })
+  }
+
+  expect trips[..5000].has(best_path)
+  expect trips.count(path => not is_in_one_region(path)) <= 1000
 }
