@@ -330,6 +330,40 @@ test "while no path is usable, retries take the latest total's path and every ot
   }
 }
 
+// Other steps may close, reopen, rest and come back meanwhile. The patience is enough for twenty
+// retries, and eight more for each path, with every other step's retry ahead of each.
+test "while a step keeps resting, no open path through it goes untried for good" (seed: u32) {
+  set_time_limit(120s)
+  var rng = random.new(seed)
+  graph = random_dag(edit rng)
+  size = graph.links.size
+  paths = open_paths(graph, List.filled(size, true))
+  sought = rng.choice(paths) else return
+  options = random_options(edit rng, batch_size: none)
+  steps = shuffled_steps(graph, edit rng)
+  var learner = Learner.new("p{graph.start}", "p{graph.finish}", steps, options)
+  for _ in 0..options.strikes_to_rest { learner.report_failure(named(sought)) }
+
+  // No total is reported for these steps, so they keep resting.
+  kept = rng.sample(sought, rng.between(1, sought.size))
+  others = paths.filter(path => not path.any(step => kept.has(step)))
+  unrest = [0.0, 0.05, 0.5][seed % 3]
+  patience = (20 + 8 * paths.size) * (options.longest_wait + 2 * size)
+  var waited = 0
+  while learner.next_path()?.path != named(sought) {
+    waited += 1
+    expect waited <= patience
+    if not rng.chance(unrest) { continue }
+
+    step = rng.below(size)
+    is_open = sought.has(step) or rng.chance(0.7)
+    if is_open { learner.reopen(["{step}"]) } else { learner.close(["{step}"]) }
+
+    other = named(rng.choice(others) else continue)
+    if rng.chance(0.7) { learner.report_failure(other) } else { learner.report(other, 0.0) }
+  }
+}
+
 fn expect_fit(learner: Learner, size: Size, every_path: [List<Size>], trips: [Trip]) {
   // In a least-squares fit, the errors of the trips that took any one step cancel out.
   for step in 0..size {
