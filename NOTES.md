@@ -27,6 +27,7 @@ A path is *open* if it has no closed step, and *usable* if it has no resting ste
 18. Forgetting changes no strikes, rests or waits, and opens or closes no step.
 19. Memory and the time for a trip don't grow with the number of trips, or with the batch size.
 20. A step's first retry, and at least every second one after that, takes as few other resting steps as it can.
+21. While a step keeps resting, no open path through it goes untried for good, whatever else rests.
 
 ## Other rules
 - `report` takes every total as a real one, including a timeout. A trip that's never reported teaches nothing, and gives no strike.
@@ -34,6 +35,7 @@ A path is *open* if it has no closed step, and *usable* if it has no resting ste
 - Reports count in the order that they arrive, so a late total ends a rest that began after its trip did.
 - A wait is counted in suggestions, retries included, since the rest began or since the step's last retry. A `next_path` that returns none isn't a suggestion.
 - A retry that's due comes before any other exploring.
+- Only a step's 10th, 12th, 14th and later even retries may take more resting steps than they have to. With the default waits, the first of them comes about 780 suggestions into its rest.
 - A retry for one step changes no other step's wait, even if it takes that step too.
 - A retry that's made because no path is usable isn't any step's first or last retry. The count of one in four carries on from one outage to the next, so an outage's first retry needn't take the latest total's path.
 - Two choices that no trips compare, such as gateways that have never shared a backend, aren't listed as inseparable.

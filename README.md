@@ -120,7 +120,8 @@ A failure changes nothing that was learned from totals. It gives each of its ste
 Only a retry takes a resting step. It's marked with both `is_exploring` and `is_retry`, and you report it like any other trip.
 - A resting step is due for a retry after a wait of 1 suggestion. Each retry for it doubles the wait, up to 256, whether or not you report that trip.
 - The step that's been due longest goes first, but never straight after another retry. One whose every path has a closed step is passed over, and stays due.
-- A retry takes as few other resting steps as it can, and varies its other steps.
+- A step's first retry, and at least every second one after that, takes as few other resting steps as it can. So a repaired step may need two waits to come back when others rest too.
+- A step's retries vary their other steps. While it keeps resting, they sooner or later take every open path through it, whatever else rests. That can be a very long time if there are many.
 - If no open path is usable, every suggestion is a retry, and doubles no wait. At least one in every four of these takes the path of your latest accepted total, if that's open. With n open paths, any 4n of them take them all.
 - Retries go on when revisits are off, and don't affect the count toward revisits.
 
@@ -129,6 +130,19 @@ Only a retry takes a resting step. It's marked with both `is_exploring` and `is_
 Closing stays your decision. It changes no strikes, rests or waits, and the end of a rest never reopens a step.
 
 **A step that fails only sometimes, or only beside a certain other step, keeps coming back,** since one total clears it. To keep it out, close it.
+
+**If some paths always fail though their steps work, the Learner may never settle on the best one.** Say that in the first example, `north` can only reach `old`, and `south` only `new`. The two crossed paths may never get an estimate, so they're explored until steps rest, and those may be the best path's. A retry brings them back, and it starts over. With the default options about 3% of trips fail, and nearly all the others may take the worse path.
+
+So describe such a network in a way that makes the crossed choices not paths at all. Give each region a place of its own:
+
+```stet
+steps = [
+  Step { name: "north", from: "client", to: "north hub" },
+  Step { name: "old", from: "north hub", to: "done" },
+  Step { name: "south", from: "client", to: "south hub" },
+  Step { name: "new", from: "south hub", to: "done" },
+]
+```
 
 ## Speed
 Memory, and the time for a trip, grow with the square of the number of steps, and not with the number of paths or trips. `new`, `close`, `reopen`, the first `next_path` after those two, and `step_costs` grow with its cube at worst. These times are from bench/main.stet, whose paths have four steps:
@@ -198,8 +212,8 @@ Here a trip only counts if its total is remembered, so one that failed or was fo
 - A path's evidence grows with its trips, so exploring ends if enough of them are remembered.
 - How soon a change in costs is followed.
 - The order in which the set's paths are explored and revisited.
-- How the waits grow, that the step that's been due longest goes first, and that its retry takes as few other resting steps as it can.
-- How retries vary, and that you're never left on failing paths for good while you report every trip and some open path keeps working.
+- How the waits grow, that the step that's been due longest goes first, and which of its retries take as few other resting steps as they can.
+- How retries vary, that no open path through a resting step goes untried for good, and that you're never left on failing paths for good while you report every trip and some open path keeps working.
 - Which networks `new` refuses.
 
 Time and memory are only measured.

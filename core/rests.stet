@@ -5,8 +5,20 @@ import ./explorer { Options, TripCount }
 import ./tour { Tour }
 
 // `since` is the count of suggestions when the rest began, or after its last retry. Each rest has
-// its own tour, or steps whose retries alternate could each get the same neighbors every time.
-type Rest { since: Size, wait: TripCount = 1, tour: Tour }
+// its own tours, or steps whose retries alternate could each get the same neighbors every time.
+// `tour` is of the paths with the fewest resting steps, and `free_tour` is of them all. Sharing one
+// would let it skip a path for good.
+type Rest { since: Size, wait: TripCount = 1, retries: Size = 0, tour: Tour, free_tour: Tour }
+
+// The two seeds differ, so that one tour doesn't repeat the other.
+fn Rest.new(since: Size) -> Rest {
+  Rest { since, tour: Tour.new(since), free_tour: Tour.new(-1 - since) }
+}
+
+// Every second retry is free, from this one on. If steps only work together, a free retry ends
+// their rests, and then their other paths fail until they rest again, with waits of 1. That costs
+// dozens of failures, so it's put off until the default waits have reached their longest.
+const first_free_retry = 10
 
 fn Rest.due_at(self) -> Int { @since + @wait }
 
@@ -74,9 +86,7 @@ pub fn Rests.strike(edit self, path: [Size]) -> Bool {
     }
 
     @strikes[step] += 1
-    if @strikes[step] >= @options.strikes_to_rest {
-      @by_step[step] = Rest { since: @suggestions, tour: Tour.new(@suggestions) }
-    }
+    if @strikes[step] >= @options.strikes_to_rest { @by_step[step] = Rest.new(@suggestions) }
   }
 
   @has_resting(path)
@@ -172,7 +182,8 @@ fn Rests.longest_due(self, graph: Dag, is_open: [Bool]) -> Size? {
 }
 
 // Picks a path through a resting step, and starts its next wait. The fewer other resting steps it
-// takes, the less likely it is to fail by the fault of one that's already known to be down.
+// takes, the less likely it is to fail by the fault of one that's already known to be down. But
+// some steps only work together, so a free retry may take any.
 fn Rests.retry_for(edit self, graph: Dag, is_open: [Bool], step: Size) -> List<Size> {
   require is_open.size == graph.links.size, step < graph.links.size
   proved require graph.start <= graph.links[step].from < graph.finish
@@ -186,8 +197,14 @@ fn Rests.retry_for(edit self, graph: Dag, is_open: [Bool], step: Size) -> List<S
   edit rest = @by_step[step]
   rest.since = @suggestions + 1
   rest.wait = min(2 * rest.wait, @options.longest_wait)
-  rest.tour.next(graph, graph.only_cheapest(through, costs))
-    else panic("an open path takes the step")
+  rest.retries += 1
+  path = if rest.retries >= first_free_retry and rest.retries % 2 == 0 {
+    rest.free_tour.next(graph, through)
+  } else {
+    rest.tour.next(graph, graph.only_cheapest(through, costs))
+  }
+
+  path else panic("an open path takes the step")
 }
 
 // Whether a step is resting, and has waited out its wait. It's only for claims.

@@ -104,8 +104,6 @@ fn Blame.expect_fits(edit self, next: Suggestion, open: [List<Size>]) {
     for step in due {
       if not next.is_retry or not path.has(step) { continue }
       if timers[step].waited - timers[step].wait != longest { continue }
-      can_go_alone = open.any(other => @resting_among(other) == [step])
-      if can_go_alone and @resting_among(path) != [step] { continue }
 
       through = open.filter(other => other.has(step))
       took_fewest = through.all(other => @resting_among(path).size <= @resting_among(other).size)

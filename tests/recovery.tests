@@ -133,3 +133,16 @@ test "they're tried, and few trips fail, even if the crossed paths have no remem
   expect trips[..5000].has(best_path)
   expect trips.count(path => not is_in_one_region(path)) <= 1000
 }
+
+test "with a place for each region, as README.md advises, it settles on the best path" {
+  steps = [
+    Step { name: "north", from: "client", to: "north hub" },
+    Step { name: "old", from: "north hub", to: "done" },
+    Step { name: "south", from: "client", to: "south hub" },
+    Step { name: "new", from: "south hub", to: "done" },
+  ]
+  var learner = Learner.new("client", "done", steps)
+  trips = learner.run(2000, is_in_one_region)
+  expect trips.all(is_in_one_region)
+  expect trips.count(path => path == best_path) >= 1900
+}
