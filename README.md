@@ -179,6 +179,7 @@ They share one gap: **the arithmetic of the least-squares fit is only tested.** 
 - `report_failure` accepts every path from start to finish, and nothing else. It gives each step of the path one strike, or none if one of them is resting. An accepted total clears its steps' strikes. Nothing else changes any strikes.
 - `resting_steps` lists just the steps that have `strikes_to_rest` strikes. Their order is only tested.
 - While there's a usable path, retries never come in a row, and each takes a step that's due. If an open path has a step that's due, the next suggestion is a retry, unless the last one was. Counting the waits that make a step due is only tested.
+- While no path is usable and the path of your latest accepted total is open, at most three retries in a row take another.
 - `close` and `reopen` change no strikes, rests or waits.
 
 **What's learned**

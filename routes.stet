@@ -61,6 +61,7 @@ pub type Learner {
     is_usable == (@is_open[step] and not @rests.is_resting(step))
   }
   claim @rests.strikes.size == @network.steps.size and @rests.options == @explorer.options
+  claim if @rests.latest is some(path) { @network.dag.leads_to_finish(@network.dag.start, path) }
   claim @memory.fit.costs.size == @network.steps.size
   claim @memory.batch_size() == @explorer.options.batch_size
   claim @explorer.paths.size <= @network.steps.size
@@ -71,11 +72,16 @@ pub type Learner {
   }
   claim every method { identical(@network, old @network) }
   claim every pub method except [close, reopen] { @is_open == old @is_open }
-  claim every pub method except [report] { identical(@memory, old @memory) }
+  claim every pub method except [report] {
+    identical(@memory, old @memory) and @rests.latest == old @rests.latest
+  }
   claim every pub method except [next_path, report, report_failure] {
     identical(@rests, old @rests)
   }
-  claim every pub method except [next_path] { @rests.was_retry == old @rests.was_retry }
+  claim every pub method except [next_path] {
+    @rests.was_retry == old @rests.was_retry
+      and @rests.turns_until_latest == old @rests.turns_until_latest
+  }
   claim every method { @explorer.options == old @explorer.options }
   claim every pub method except [next_path] {
     @explorer.revisits == old @explorer.revisits
@@ -163,6 +169,11 @@ pub fn Learner.next_path(edit self) -> Suggestion? {
     }
   }
 
+  // While no path is usable, each retry that passes over the latest total's open path counts down
+  // from at most 3, and only taking that path puts the count up again.
+  claim (result is some(next) and @is_latest(next.path))
+    or @rests.turns_until_latest <= old @rests.turns_until_latest - Int(@should_fall_back())
+
   claim @rests.strikes == old @rests.strikes
   claim every other: List<Text> {
     if @is_usable_path(other) {
@@ -245,6 +256,9 @@ fn Learner.next_retry(edit self) -> List<Text>? {
     }
   }
 
+  claim (result is some(path) and @is_latest(path))
+    or @rests.turns_until_latest <= old @rests.turns_until_latest - Int(@should_fall_back())
+
   proof open_paths_agree(self)
 
   path = try @rests.next(@network.dag, @is_open, is_blocked: @explorer.paths.is_empty())
@@ -257,7 +271,7 @@ fn Learner.next_retry(edit self) -> List<Text>? {
 pub fn Learner.report(edit self, path: [Text], total: F64) fails PathError | BadTotal {
   // The limit is written out, so that a change to `max_total` can't change the rule with it.
   claim succeeds == (@network.is_path(path) and -1e12 <= total <= 1e12)
-  claim if fails { identical(self, old self) }
+  claim if fails { identical(self, old self) } else { @is_latest(path) }
 
   // The total is remembered, and if it fills a batch, the batch before that is forgotten.
   spec forgotten = (old @memory).next_forgets()
@@ -568,6 +582,16 @@ pub spec fn Learner.is_due(self, name: Text) -> Bool {
 
 pub spec fn Learner.is_usable_path(self, path: [Text]) -> Bool {
   @is_open_path(path) and every name in path { not @is_resting(name) }
+}
+
+// Whether the latest total that was accepted is for this path.
+pub spec fn Learner.is_latest(self, path: [Text]) -> Bool {
+  @rests.latest == some(@network.numbered(path))
+}
+
+// Whether no path is usable, which leaves the exploring set empty, and the latest total's is open.
+pub spec fn Learner.should_fall_back(self) -> Bool {
+  @explorer.paths.is_empty() and @rests.can_fall_back(@is_open)
 }
 
 pub spec fn Learner.estimated_total(self, path: [Text]) -> F64 {

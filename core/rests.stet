@@ -39,12 +39,17 @@ pub type Rests {
   claim every step: Size {
     @by_step.has(step) == (step < @strikes.size and @strikes[step] >= @options.strikes_to_rest)
   }
+  // The limit is written out, so that a change to `tour_turns` can't change the rule with it.
+  claim @turns_until_latest <= 3
   claim every method {
     @options == old @options and @strikes.size == old @strikes.size
   }
+  claim every pub method except [clear] { @latest == old @latest }
+  claim every pub method except [next] { @turns_until_latest == old @turns_until_latest }
 
 pub fn Rests.new(options: Options, step_count: Size) -> Rests {
   claim result.options == options and result.strikes == List.filled(step_count, 0)
+  claim result.latest is none
 
   Rests { options, strikes: List.filled(step_count, 0) }
 }
@@ -101,6 +106,7 @@ pub fn Rests.clear(edit self, path: [Size]) -> Bool {
 
   claim result == any step in path { (old self).is_resting(step) }
   claim every step: Size { path.has(step) or @has_same_wait(old self, step) }
+  claim @latest is some(kept) and kept == path
 
   @latest = path
   had_resting = @has_resting(path)
@@ -118,6 +124,7 @@ fn Rests.has_resting(self, path: [Size]) -> Bool { path.any(step => @is_resting(
 // `is_blocked` says that there's no usable path.
 pub fn Rests.next(edit self, graph: Dag, is_open: [Bool], is_blocked: Bool) -> List<Size>? {
   require is_open.size == graph.links.size, @strikes.size == graph.links.size
+  proved require if @latest is some(path) { graph.leads_to_finish(graph.start, path) }
 
   claim @strikes == old @strikes
   claim if result is some(path) { graph.is_open_path(is_open, path) }
@@ -132,6 +139,9 @@ pub fn Rests.next(edit self, graph: Dag, is_open: [Bool], is_blocked: Bool) -> L
       result is not none
     }
   }
+
+  claim (result is not none and result == @latest)
+    or @turns_until_latest <= old @turns_until_latest - Int(is_blocked and @can_fall_back(is_open))
 
   var retry: List<Size>? = none
   if is_blocked {
@@ -210,6 +220,11 @@ fn Rests.retry_for(edit self, graph: Dag, is_open: [Bool], step: Size) -> List<S
 // Whether a step is resting, and has waited out its wait. It's only for claims.
 pub spec fn Rests.is_due(self, step: Size) -> Bool {
   @by_step.get(step) is some(rest) and @suggestions - rest.since >= rest.wait
+}
+
+// Whether there's been a total, and the latest one's path is open. It's only for claims.
+pub spec fn Rests.can_fall_back(self, is_open: [Bool]) -> Bool {
+  @latest is some(path) and every step in path { step < is_open.size and is_open[step] }
 }
 
 // Whether a step's rest, or lack of one, is just as it was before. It's only for claims.
