@@ -2,7 +2,6 @@
 
 ## Open questions about the spec
 - Should rule 5's 0.01 leave out random trips that only just fix the totals, or should the limit on totals come down? **Today the rule is broken on those,** with or without a batch size. They can multiply a total at the limit into estimates beyond 1.4e14, where floats are more than 0.03 apart, so no fit could always keep it. Seed 744766466 of the first test in tests/exact.tests is a small case, off by 0.013. Refining the fit against exact sums mends most cases, but slows every program that has a total near the limit.
-- Should a batch size that's too small for the network be refused? For now it's accepted, since the ticket allows any size from 1. Rule 3 still holds, so after forgetting, the Learner explores until each path of the set has `min_trips` of evidence again, even with revisits off. If the totals that it remembers can't hold that much, it explores for good.
 
 ## Rules that must always hold
 A path is *open* if it has no closed step, and *usable* if it has no resting step either. A total is *remembered* from when it's accepted until its batch is forgotten.

@@ -101,10 +101,11 @@ A path of the exploring set that's left with less than `min_trips` of evidence i
 
 **Picking a size.** A smaller one follows a change sooner, and gives noisier estimates.
 - With a size of n, your latest n totals always count, and everything from before a change is gone within 2n. So start with half the number of trips that you can bear to spend on the wrong path.
-- Each batch may spend about `exploring_set().size` times `min_trips` trips exploring, so make it much larger than that number. At 20 times, exploring takes up to about 5% of your trips, besides revisits. **At half of that number or less, the Learner's own trips never give it enough evidence, and it explores for good.**
+- Make it at least **20 × (`exploring_set().size` × `min_trips` + trips under way)**, since each batch may spend the number in parentheses exploring. Then that takes up to 5% of your trips, besides revisits. For trips under way, count the most suggestions that you ask for while you wait for one total. With 7 paths in the set and the default `min_trips`, that gives 140 if you report at once, 340 with 10 under way, and 2,140 with 100.
+- A size that's too small is accepted. **At half of `exploring_set().size` × `min_trips` or less, the Learner's own trips never give it enough evidence, and it explores for good.**
 - Most totals are for the best path. As revisits get rare, the others rest on little more than `min_trips` trips each, so if your totals are noisy, raise that too.
 
-We measured these on three stages of three choices, whose exploring set has 7 paths, with noise of 5 ms in each total. They're averages over 40 runs, after the first 20,000 trips. Some 50,000 trips in, a relay became the best by 10 ms.
+We measured these on three stages of three choices, whose exploring set has 7 paths, with noise of 5 ms in each total, and each reported at once. They're averages over 40 runs, after the first 20,000 trips. Some 50,000 trips in, a relay became the best by 10 ms.
 
 | `batch_size` | Trips until it's suggested as best | Error in the second best path's estimate | Trips that explore |
 |-:|-:|-:|-:|
@@ -211,7 +212,7 @@ Here a trip only counts if its total is remembered, so one that failed or was fo
 - Those margins, and that the fit survives billions of trips, are tested past a million trips by adding their rounding by hand.
 - The exploring set spans the usable paths, with weights within ±2, and has none to spare.
 - A path's evidence grows with its trips, so exploring ends if enough of them are remembered.
-- How soon a change in costs is followed.
+- How soon a change in costs is followed, and how many trips explore at the advised batch size.
 - The order in which the set's paths are explored and revisited.
 - How the waits grow, that the step that's been due longest goes first, and which of its retries take as few other resting steps as they can.
 - How retries vary, that no open path through a resting step goes untried for good, and that you're never left on failing paths for good while you report every trip and some open path keeps working.

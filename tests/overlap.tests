@@ -3,8 +3,10 @@ import random
 import routes { Learner, Options, Step }
 import ../core/samples { random_dag }
 
-// `lag` is how many more suggestions are made while a trip is under way.
-fn advised_batch_size(set_size: Int, min_trips: Int, _lag: Int) -> Int { 20 * set_size * min_trips }
+// `lag` is the most suggestions that are made while one trip is under way.
+fn advised_batch_size(set_size: Int, min_trips: Int, lag: Int) -> Int {
+  20 * (set_size * min_trips + lag)
+}
 
 // Runs trips that work, and returns which of them explored. `next_lag` gives each trip's lag.
 fn Learner.run(
