@@ -60,6 +60,19 @@ fn learner_on(graph: Dag, options: Options = Options {}) -> Learner {
   Learner.new("{graph.start}", "{graph.finish}", steps, options)
 }
 
+fn Learner.suggest(edit self) -> List<Size> {
+  next = @next_path() else panic("some path is open")
+  next.path.map(name => Size(name.to_int() else panic("names are numbers")))
+}
+
+// Checks README.md's bound on rounding, for each of these paths that has an estimate.
+fn Learner.expect_within_bound(self, paths: [List<Size>], exact_total: fn(List<Size>) -> F64) {
+  for path in paths {
+    estimate = @estimate(named(path)) else continue
+    expect (estimate.total - exact_total(path)).abs() <= 0.01
+  }
+}
+
 // Reports the runs, and checks each of these paths against the fit of those that were accepted.
 fn expect_exact_fit(graph: Dag, paths: [List<Size>], runs: [Run]) {
   var learner = learner_on(graph), accepted = List<Run>()
@@ -102,6 +115,14 @@ fn runs_with_outlier(edit rng: random.Rng, paths: [List<Size>], huge: F64) -> Li
 
 test "no total that's accepted moves an estimate 0.01 from the exact fit" (seed: u32) {
   set_time_limit(120s)
+  expect_no_total_spoils(seed)
+}
+
+test "nor does it on these trips, which only just fix the totals" {
+  expect_no_total_spoils(744766466)
+}
+
+fn expect_no_total_spoils(seed: u32) {
   var rng = random.new(seed)
   graph = ordinary_graph(edit rng)
   paths = open_paths(graph, List.filled(graph.links.size, true))
@@ -152,10 +173,9 @@ test "a total at the limit spoils nothing while it counts, and leaves no trace a
   var learner = learner_on(graph, Options { batch_size })
   huge_turn = rng.below(2 * batch_size)
   for turn in 0..4 * batch_size {
-    next = learner.next_path() else panic("no step is closed")
-    path = next.path.map(name => Size(name.to_int() else panic("names are numbers")))
+    path = learner.suggest()
     total = if turn == huge_turn { 1e12 } else { F64(rng.below(100)) }
-    learner.report(next.path, total)
+    learner.report(named(path), total)
     remembered.push(Run { path, total })
     if remembered.size < 2 * batch_size { continue }
 
@@ -170,4 +190,40 @@ test "a total at the limit spoils nothing while it counts, and leaves no trace a
       }
     }
   }
+}
+
+// In stages of three choices, these take 1, 2 and 3.
+fn true_total(path: [Size]) -> F64 { path.sum(step => 1.0 + F64(step % 3)) }
+
+test "the bound holds on a hundred stages, with the Learner's own trips" {
+  set_time_limit(120s)
+  var learner = learner_on(stages(100, 3))
+  for trip in 1..=202 {
+    path = learner.suggest()
+    learner.report(named(path), if trip == 2 { 1e12 } else { true_total(path) })
+  }
+
+  last_choices = List.filled_by(100, stage => Size(3 * stage + 2))
+  expect learner.estimate(named(last_choices)) is not none
+  learner.expect_within_bound([last_choices], _ => -249_999_999_674.75)
+}
+
+test "it holds there as steps close and reopen" {
+  set_time_limit(120s)
+  var learner = learner_on(stages(100, 3)), closed = List<Text>(), paths = List<List<Size>>()
+  for trip in 1..=202 {
+    if trip % 3 == 0 {
+      learner.reopen(closed)
+      stage = 7 * (trip / 3 - 1) % 100
+      closed = ["{3 * stage}"]
+      learner.close(closed)
+    }
+
+    path = learner.suggest()
+    learner.report(named(path), if trip == 1 { 1e12 } else { true_total(path) })
+    paths.push(path)
+  }
+
+  expect learner.estimate(named(paths[125])) is not none
+  learner.expect_within_bound([paths[125]], _ => 201.0)
 }
