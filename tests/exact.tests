@@ -227,3 +227,59 @@ test "it holds there as steps close and reopen" {
   expect learner.estimate(named(paths[125])) is not none
   learner.expect_within_bound([paths[125]], _ => 201.0)
 }
+
+fn random_path(edit rng: random.Rng, stage_count: Size, width: Size) -> List<Size> {
+  List.filled_by(stage_count, stage => Size(width * stage + rng.below(width)))
+}
+
+// It takes 21 trips to fix the totals of ten stages, and estimates are at their wildest just then.
+test "it holds with random trips that only just fix the totals" (seed: u32) {
+  set_time_limit(120s)
+  var rng = random.new(seed), learner = learner_on(stages(10, 3))
+  paths = List.filled_by(60, _ => random_path(edit rng, 10, 3))
+  trip_count = rng.between(20, 22)
+  var runs = paths[..trip_count].map(path => Run { path, total: true_total(path) })
+  runs[rng.below(runs.size)].total = 1e12
+  for run in runs { learner.report(named(run.path), run.total) }
+
+  exact = ExactFit.new(30, runs)
+  learner.expect_within_bound(paths, path => exact.total(path))
+}
+
+test "it holds with the Learner's own trips, whichever steps close and reopen" (seed: u32) {
+  set_time_limit(120s)
+  var rng = random.new(seed), runs = List<Run>(), closed = List<Text>()
+  stage_count = rng.between(5, 15)
+  graph = stages(stage_count, 3)
+  var learner = learner_on(graph)
+  huge_turn = rng.below(stage_count)
+  for turn in 0..2 * stage_count + rng.below(10) {
+    if rng.chance(0.4) {
+      learner.reopen(closed)
+      closed = ["{rng.below(graph.links.size)}"]
+      learner.close(closed)
+    }
+
+    path = learner.suggest()
+    total = if turn == huge_turn { 1e12 } else { true_total(path) }
+    learner.report(named(path), total)
+    runs.push(Run { path, total })
+  }
+
+  exact = ExactFit.new(graph.links.size, runs)
+  paths = runs.map(run => run.path) + List.filled_by(30, _ => random_path(edit rng, stage_count, 3))
+  learner.expect_within_bound(paths, path => exact.total(path))
+}
+
+test "0.01 holds on README.md's network, and on three stages of three choices" (seed: u32) {
+  set_time_limit(120s)
+  var rng = random.new(seed)
+  graph = if rng.chance(0.2) { stages(2, 2) } else { stages(3, 3) }
+  paths = open_paths(graph, List.filled(graph.links.size, true))
+
+  // With few paths to pick from, the trips often only just fix the totals.
+  picked = rng.sample(paths, min(rng.between(3, 9), paths.size))
+  var runs = runs_with_outlier(edit rng, picked, 1e12)
+  repeat_some(edit rng, edit runs, rng.below(300))
+  expect_exact_fit(graph, paths, runs)
+}
