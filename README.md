@@ -74,9 +74,7 @@ A step leads from one place to another, and the steps may not form a cycle. A pa
 
 **Keep a penalty near your real totals.** Totals are averaged, so a large one takes a long time to wear off, unless a [batch size](#when-costs-change) has it forgotten. Closing its step doesn't take it out of the fit, where it can still skew the paths that it was compared with.
 
-**Totals go from -1e12 to 1e12,** both included. Any other is refused as a `BadTotal`, and nothing is capped or rescaled. Larger totals need a coarser unit: 1e12 nanoseconds is under 17 minutes.
-
-The limit is there because rounding spreads a little of each total to other paths, even once its step is closed. On an ordinary network, with trips that the Learner suggests, one total at the limit moves no estimate more than 0.01 from the exact fit, however many trips come before or after it. The most that we've measured is about 0.0003 on the network above, and 0.002 on those of up to 300 steps. It can be more if you pick the paths yourself, even at random, and they only just fix the other totals. With one pattern of choices sliding along 30 stages, and no other trips, it reached 15. With just 61 random trips through 30 stages of three choices, it reached 44, among estimates of up to 1e14.
+**Totals go from -1e12 to 1e12,** both included. Any other is refused as a `BadTotal`, and nothing is capped or rescaled. Larger totals need a coarser unit: 1e12 nanoseconds is under 17 minutes. The limit is there because of [rounding](#rounding).
 
 **A single step's cost is rarely determined,** even if it's in no group. Adding 5 to every gateway and taking 5 from every relay changes no total. To compare two gateways, compare the `estimate`s of two paths that differ only there. The difference between their `step_costs` only means something if there are two such estimates.
 
@@ -145,6 +143,21 @@ steps = [
 ]
 ```
 
+## Rounding
+Rounding spreads a little of each total to other paths, even once its step is closed. With one total as large as the limit, and any number of ordinary ones, an estimate differs from the exact least-squares fit by at most
+
+**0.05 × (1 + S / 1e12) / √e**
+
+S is the sum of the costs that `step_costs` returns, ignoring their signs. e is the estimate's `evidence`, or 1 if it has more than that.
+
+**That covers networks of up to a few hundred steps, with trips that the Learner suggests or that are picked at random.** It's measured, and not proved. In over 2 million runs on up to 495 steps, the worst error was a third of the bound.
+
+If S is 1e12, the bound is 0.1 for a path that has had a trip. But trips that only just fix the totals leave some paths with very little evidence, and can multiply a total at the limit thousands of times. On ten stages, 21 random trips gave an error of 20,000, among estimates of up to 5e15.
+
+**On the first example's network, and on three stages of three choices, it's within 0.01,** whatever the trips. We know of one exception, on three stages. Trips that were searched out to leave a path with under a tenth of a trip's evidence have put its estimate off by as much as 0.015.
+
+**Outside those, rounding can be far worse, even with ordinary totals.** Paths that you pick yourself can come so close to being mixes of each other that the fit can't tell, and then even a path that you reported can be off by as much as the noise. On 400 stages of two choices, where each trip left one base path in a window that slid along, noise of 5 put estimates off by up to 9. Several huge totals add their errors, and larger networks may have more.
+
 ## Speed
 Memory, and the time for a trip, grow with the square of the number of steps, and not with the number of paths or trips. `new`, `close`, `reopen`, the first `next_path` after those two, and `step_costs` grow with its cube at worst. These times are from bench/main.stet, whose paths have four steps:
 
@@ -207,7 +220,7 @@ Here a trip only counts if its total is remembered, so one that failed or was fo
 
 **Only tested,** mostly on random networks against a list of every path and trip:
 - The estimates, their evidence and the step costs are the least-squares ones. A path has an estimate just when the trips span it, and a step's cost is determined just when they fix it.
-- One total at the limit leaves them within 0.01 of a fit in exact arithmetic. The tests go up to 60 steps, and on the network above, to a million trips. **This is known to fail** on random trips that only just fix the totals, and on long networks even with the Learner's own trips (see REVIEWS.md).
+- The [bound on rounding](#rounding), against a fit in exact arithmetic. The tests go up to 300 steps, and on the first example's network, to a million trips.
 - The fit uses floats, so a path that differs from a spanned one by less than about a millionth counts as spanned. After ten million trips that margin grows with the trips, up to a thousandth. Once the exploring set has its evidence, any usable path counts as spanned, and may add up several such differences.
 - Those margins, and that the fit survives billions of trips, are tested past a million trips by adding their rounding by hand.
 - The exploring set spans the usable paths, with weights within ±2, and has none to spare.
