@@ -1,7 +1,7 @@
 # Notes
 
 ## Open questions about the spec
-- Is it all right that 0.01 has an exception on three stages of three choices? It's meant to hold whatever the trips, but **rare ones miss it, by up to 0.015 in all,** on paths with under a tenth of a trip's evidence. The last test in tests/exact.tests has such trips. A million runs of random trips stayed within 0.006. Only a more exact fit would mend it, and that would change the answers of programs that report no failures, so the fit stays as it is.
+- Is it all right that 0.01 has an exception on three stages of three choices? It's meant to hold whatever the trips, but **rare ones put an estimate off by up to 0.015,** on paths with under a tenth of a trip's evidence. The last test in tests/exact.tests has such trips. A million runs of random trips stayed within 0.006. Only a more exact fit would mend it, and that would change the answers of programs that report no failures, so the fit stays as it is.
 - Is it all right that rule 5's bound also grows as an estimate's evidence shrinks? The size of the network and of the estimates aren't enough: on ten stages, random trips have put an estimate off by 14 while none was beyond 2e12. A bound without evidence would have to allow for that on every path.
 
 ## Rules that must always hold
