@@ -1,24 +1,13 @@
-// Two gateways, then two backends, and a cache that skips both.
-fn shop(options: Options = Options {}) -> Learner {
-  steps = [
-    Step { name: "north", from: "client", to: "hub" },
-    Step { name: "south", from: "client", to: "hub" },
-    Step { name: "old", from: "hub", to: "done" },
-    Step { name: "new", from: "hub", to: "done" },
-    Step { name: "cache", from: "client", to: "done" },
-  ]
-  Learner.new("client", "done", steps, options)
+import ./tests/networks { TestNetwork, readme_network }
+
+// README.md's network, and a cache that skips both of its stages.
+fn shop_network() -> TestNetwork {
+  var network = readme_network()
+  network.add("cache", "client", "done", 25.0)
+  network
 }
 
-table delay(step: Str) -> F64 {
-  "north" => 10.0
-  "south" => 4.0
-  "old"   => 30.0
-  "new"   => 20.0
-  else    => 25.0
-}
-
-fn total_delay(path: [Text]) -> F64 { path.sum(step => delay(step)) }
+const shop = shop_network()
 
 fn Learner.suggest(edit self) -> Suggestion { @next_path() else panic("some path is open") }
 
@@ -28,20 +17,20 @@ fn Learner.explore(edit self) -> Int {
   loop {
     next = @suggest()
     if not next.is_exploring { return count }
-    @report(next.path, total_delay(next.path))
+    @report(next.path, shop.true_total(next.path))
     count += 1
   }
 }
 
 test "it explores four of the five paths, and then takes the cheapest" {
-  var learner = shop(Options { keeps_exploring: false })
+  var learner = shop.learner(Options { keeps_exploring: false })
   expect learner.exploring_set().size == 4
   expect learner.explore() == 4
   expect learner.suggest() == Suggestion { path: ["south", "new"], is_exploring: false }
 }
 
 test "the best path can be one that no trip has taken" {
-  var learner = shop()
+  var learner = shop.learner()
   learner.report(["north", "old"], 40.0)
   learner.report(["north", "new"], 30.0)
   expect learner.estimate(["south", "new"]) is none
@@ -53,10 +42,10 @@ test "the best path can be one that no trip has taken" {
 }
 
 test "trips that weren't suggested save exploring" {
-  var learner = shop()
+  var learner = shop.learner()
   for gateway in ["north", "south"] {
     for backend in ["old", "new"] {
-      learner.report([gateway, backend], delay(gateway) + delay(backend))
+      learner.report([gateway, backend], shop.true_total([gateway, backend]))
     }
   }
 
@@ -65,7 +54,7 @@ test "trips that weren't suggested save exploring" {
 
 test "min_trips has each path of the exploring set tried that often" {
   min_trips = each(1, 2, 5, 20, 1000)
-  var learner = shop(Options { min_trips })
+  var learner = shop.learner(Options { min_trips })
   expect learner.explore() == 4 * min_trips
 }
 
@@ -78,7 +67,7 @@ test "min_trips isn't cut short by rounding, however large it is" {
 }
 
 test "min_trips still holds after a step closes, and after it reopens" {
-  var learner = shop(Options { min_trips: 20, keeps_exploring: false })
+  var learner = shop.learner(Options { min_trips: 20, keeps_exploring: false })
   learner.close(["cache"])
   expect learner.explore() == 3 * 20
 
@@ -87,18 +76,18 @@ test "min_trips still holds after a step closes, and after it reopens" {
 }
 
 test "trips that are under way together explore different paths, and may end in any order" {
-  var learner = shop(), under_way = List<List<Text>>()
+  var learner = shop.learner(), under_way = List<List<Text>>()
   for _ in 0..4 { under_way.push(learner.suggest().path) }
   expect under_way == learner.exploring_set()
 
   // The first trip's total is lost, so its path is suggested again.
-  for path in reverse under_way[1..] { learner.report(path, total_delay(path)) }
+  for path in reverse under_way[1..] { learner.report(path, shop.true_total(path)) }
   expect learner.suggest() == Suggestion { path: under_way[0], is_exploring: true }
   expect learner.explore() == 1
 }
 
 test "a bad report is refused, and changes nothing" {
-  var learner = shop()
+  var learner = shop.learner()
   sign = each(1.0, -1.0)
   total = sign * each(F64.nan(), F64.infinity(), 1.1e100, F64(1e12).nextafter(2e12))
   expect learner.report(["cache"], total) fails BadTotal { .. }
@@ -111,15 +100,15 @@ expect "{BadTotal { total: F64.nan() }}"
   == "a total has to be from -1000000000000 to 1000000000000, and not NaN"
 
 test "totals may be negative, tiny or huge" {
-  var learner = shop()
+  var learner = shop.learner()
   scale = each(-1.0, 1e-200, max_total / 40.0, -max_total / 40.0)
-  for path in learner.exploring_set() { learner.report(path, scale * total_delay(path)) }
+  for path in learner.exploring_set() { learner.report(path, scale * shop.true_total(path)) }
   expected: List<Text> = if scale > 0.0 { ["south", "new"] } else { ["north", "old"] }
   expect learner.suggest() == Suggestion { path: expected, is_exploring: false }
 }
 
 test "exploring goes on, evenly and ever more rarely" {
-  var learner = shop(), visits = Map<List<Text>, Int>()
+  var learner = shop.learner(), visits = Map<List<Text>, Int>()
   _ = learner.explore()
 
   // With the trip that ended `explore`, these make 50 rounds: 4 * (2 + 3 + … + 51) trips.
@@ -142,8 +131,8 @@ fn Learner.revisits_among(edit self, count: Int) -> List<Int> {
 }
 
 test "revisits keep their pace when a step closes, and when it reopens" {
-  var learner = shop()
-  for path in learner.exploring_set() { learner.report(path, total_delay(path)) }
+  var learner = shop.learner()
+  for path in learner.exploring_set() { learner.report(path, shop.true_total(path)) }
 
   // These are two rounds of the four paths, and two of the three trips before the next revisit.
   expect learner.revisits_among(22) == [2, 4, 6, 8, 11, 14, 17, 20]
@@ -158,8 +147,8 @@ test "revisits keep their pace when a step closes, and when it reopens" {
 }
 
 test "a step that keeps closing and reopening neither ends the revisits nor hurries them" {
-  var learner = shop(), revisits = 0
-  for path in learner.exploring_set() { learner.report(path, total_delay(path)) }
+  var learner = shop.learner(), revisits = 0
+  for path in learner.exploring_set() { learner.report(path, shop.true_total(path)) }
   period = each(1, 10, 100)
   for _ in 0..5300 / period {
     learner.close(["cache"])
@@ -174,11 +163,11 @@ test "a step that keeps closing and reopening neither ends the revisits nor hurr
 // rounds the fit keeps about 60 / (k + 4) of that error, so it takes 57 rounds, or 6,700 trips.
 test "one unlucky trip hides the best path only if exploring stops" {
   keeps_exploring = each(true, false)
-  var learner = shop(Options { keeps_exploring }), best = List<Text>()
+  var learner = shop.learner(Options { keeps_exploring }), best = List<Text>()
   learner.report(["south", "new"], 44.0)
   for _ in 0..7200 {
     next = learner.suggest()
-    learner.report(next.path, total_delay(next.path))
+    learner.report(next.path, shop.true_total(next.path))
     if not next.is_exploring { best = next.path }
   }
 
@@ -187,7 +176,7 @@ test "one unlucky trip hides the best path only if exploring stops" {
 }
 
 test "a closed step is avoided until it reopens, with nothing to learn again" {
-  var learner = shop(Options { keeps_exploring: false })
+  var learner = shop.learner(Options { keeps_exploring: false })
   _ = learner.explore()
   learner.close(["south", "cache"])
   expect learner.exploring_set().sorted() == [["north", "new"], ["north", "old"]]
@@ -198,7 +187,7 @@ test "a closed step is avoided until it reopens, with nothing to learn again" {
 }
 
 test "a step that was closed from the outset is explored when it opens" {
-  var learner = shop(Options { keeps_exploring: false })
+  var learner = shop.learner(Options { keeps_exploring: false })
   learner.close(["south"])
   expect learner.explore() == 3 and learner.suggest().path == ["cache"]
 
@@ -207,7 +196,7 @@ test "a step that was closed from the outset is explored when it opens" {
 }
 
 test "there's no suggestion while every path is closed" {
-  var learner = shop()
+  var learner = shop.learner()
   learner.close(["old", "new", "cache"])
   expect learner.next_path() is none and learner.exploring_set().is_empty()
 
@@ -216,20 +205,20 @@ test "there's no suggestion while every path is closed" {
 }
 
 test "a trip counts even if its step closed while it was under way" {
-  var learner = shop()
+  var learner = shop.learner()
   learner.close(["cache"])
   learner.report(["cache"], 25.0)
   expect learner.estimate(["cache"]) == Estimate { total: 25.0, evidence: 1.0 }
 }
 
 test "closing an unknown step closes none of the others" {
-  var learner = shop()
+  var learner = shop.learner()
   expect learner.close(["cache", "cash"]) fails :unknown_step("cash")
   expect learner.exploring_set().has(["cache"])
 }
 
 test "a health check that keeps reopening an open step doesn't restart exploration" {
-  var learner = shop()
+  var learner = shop.learner()
   for path in learner.exploring_set() {
     learner.reopen(["cache"])
     expect learner.suggest().path == path
@@ -237,7 +226,7 @@ test "a health check that keeps reopening an open step doesn't restart explorati
 }
 
 test "steps are inseparable until a trip takes one without the other" {
-  var learner = shop()
+  var learner = shop.learner()
   expect learner.inseparable_steps() == [["north", "south", "cache", "old", "new"]]
 
   learner.report(["north", "old"], 40.0)
@@ -256,7 +245,7 @@ fn Learner.shown_costs(self) -> List<Text> {
 }
 
 test "inseparable steps share their cost evenly, and one that's untried has none" {
-  var learner = shop()
+  var learner = shop.learner()
   expect learner.step_costs().is_empty()
 
   learner.report(["north", "old"], 40.0)
@@ -265,7 +254,7 @@ test "inseparable steps share their cost evenly, and one that's untried has none
 }
 
 test "step costs have the true differences within a stage, but not the true level" {
-  var learner = shop()
+  var learner = shop.learner()
   _ = learner.explore()
   expect learner.shown_costs() == [
     "north ~ 19.000000",

@@ -1,17 +1,11 @@
 // Delays that change after 10,000 trips, on three stages.
-import routes { Learner, Options, Step }
+import routes { Learner, Options }
+import ./networks { TestNetwork, three_stages }
 
-// The step "2:0" is the first choice in the third stage.
-type Sender {
-  learner: Learner,
-  delays: List<List<F64>> = [[12.0, 7.0, 19.0], [31.0, 40.0, 24.0], [35.0, 50.0, 43.0]],
-}
+type Sender { network: TestNetwork, learner: Learner }
 
 fn Sender.settled(options: Options) -> Sender {
-  steps =
-    List.filled_by(9, i => Step { name: "{i / 3}:{i % 3}", from: "{i / 3}", to: "{i / 3 + 1}" })
-
-  var sender = Sender { learner: Learner.new("0", "3", steps, options) }
+  var sender = Sender { network: three_stages(), learner: three_stages().learner(options) }
   _ = sender.run(10_000)
   sender
 }
@@ -21,7 +15,7 @@ fn Sender.run(edit self, count: Size) -> List<F64> {
   var totals = List<F64>()
   for _ in 0..count {
     next = @learner.next_path() else panic("no step is closed")
-    total = next.path.sum(name => @delays[Int(name[0] - '0')][Int(name[2] - '0')])
+    total = @network.true_total(next.path)
     @learner.report(next.path, total)
     if not next.is_exploring { totals.push(total) }
   }
@@ -31,7 +25,7 @@ fn Sender.run(edit self, count: Size) -> List<F64> {
 
 test "the best relay is left within a batch of its slowing down" {
   var sender = Sender.settled(Options { batch_size: 1000 })
-  sender.delays[1][2] = 61.0
+  sender.network.delays["1:2"] = 61.0
   _ = sender.run(1000)
   totals = sender.run(2000)
   expect totals.size >= 1900 and totals.all(total => total == 73.0)
@@ -39,7 +33,7 @@ test "the best relay is left within a batch of its slowing down" {
 
 test "a relay that becomes the best is found within a batch" {
   var sender = Sender.settled(Options { batch_size: 1000 })
-  sender.delays[1][1] = 14.0
+  sender.network.delays["1:1"] = 14.0
   _ = sender.run(1000)
   totals = sender.run(2000)
   expect totals.size >= 1900 and totals.all(total => total == 56.0)
@@ -47,7 +41,7 @@ test "a relay that becomes the best is found within a batch" {
 
 test "with no batch size, that relay goes unnoticed" {
   var sender = Sender.settled(Options {})
-  sender.delays[1][1] = 14.0
+  sender.network.delays["1:1"] = 14.0
   expect not sender.run(3000).has(56.0)
 }
 
@@ -58,7 +52,7 @@ test "a change at any point in a batch is followed within two, with or without r
   for _ in 0..100 {
     _ = settled.run(1)
     var sender = copy settled
-    sender.delays[1][1] = 14.0
+    sender.network.delays["1:1"] = 14.0
     _ = sender.run(99)
     totals = sender.run(100)
     expect totals.size >= 85 and totals.all(total => total == 56.0)

@@ -1,17 +1,11 @@
 // Failed trips on README.md's network, with revisits off.
-import routes { BadTotal, Learner, Options, PathError, Step, Suggestion }
+import routes { BadTotal, Learner, Options, PathError, Suggestion }
+import ./networks { readme_network }
 
+const network = readme_network()
 const no_revisits = Options { keeps_exploring: false }
 
-fn untaught(options: Options = no_revisits) -> Learner {
-  steps = [
-    Step { name: "north", from: "client", to: "hub" },
-    Step { name: "south", from: "client", to: "hub" },
-    Step { name: "old", from: "hub", to: "done" },
-    Step { name: "new", from: "hub", to: "done" },
-  ]
-  Learner.new("client", "done", steps, options)
-}
+fn untaught(options: Options = no_revisits) -> Learner { network.learner(options) }
 
 fn taught(options: Options = no_revisits) -> Learner {
   var learner = untaught(options)
@@ -34,8 +28,7 @@ fn Learner.run(edit self, count: Size, down: [Text] = []) -> List<Suggestion> {
     if next.path.any(step => down.has(step)) {
       @report_failure(next.path)
     } else {
-      gateway = if next.path.has("south") { 4.0 } else { 10.0 }
-      @report(next.path, gateway + if next.path.has("new") { 20.0 } else { 30.0 })
+      @report(next.path, network.true_total(next.path))
     }
 
     next

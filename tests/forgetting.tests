@@ -1,15 +1,8 @@
 // Batch sizes on README.md's network.
-import routes { BadTotal, Learner, Options, PathError, Step, Suggestion }
+import routes { BadTotal, Learner, Options, PathError, Suggestion }
+import ./networks { readme_network }
 
-fn two_by_two(options: Options) -> Learner {
-  steps = [
-    Step { name: "north", from: "client", to: "hub" },
-    Step { name: "south", from: "client", to: "hub" },
-    Step { name: "old", from: "hub", to: "done" },
-    Step { name: "new", from: "hub", to: "done" },
-  ]
-  Learner.new("client", "done", steps, options)
-}
+const network = readme_network()
 
 fn Learner.estimates(self, path: [Text], total: F64, evidence: F64) -> Bool {
   @estimate(path) is some(estimate)
@@ -17,14 +10,10 @@ fn Learner.estimates(self, path: [Text], total: F64, evidence: F64) -> Bool {
     and estimate.evidence.is_near(evidence, 1e-9)
 }
 
-fn true_total(path: [Text]) -> F64 {
-  (if path.has("south") { 4.0 } else { 10.0 }) + (if path.has("new") { 20.0 } else { 30.0 })
-}
-
 fn Learner.run(edit self, count: Size) -> List<Suggestion> {
   List.filled_by(count, _ => {
     next = @next_path() else panic("some path is open")
-    @report(next.path, true_total(next.path))
+    @report(next.path, network.true_total(next.path))
     next
   })
 }
@@ -37,7 +26,7 @@ test "a path's estimate is the mean of its remembered totals" {
     (Options {}, [10, 15, 20, 25, 30, 35], [1, 2, 3, 4, 5, 6]),
   )
 
-  var learner = two_by_two(options)
+  var learner = network.learner(options)
   for at, total in [10.0, 20.0, 30.0, 40.0, 50.0, 60.0] {
     learner.report(["north", "old"], total)
     expect learner.estimates(["north", "old"], F64(means[at]), F64(counts[at]))
@@ -45,7 +34,7 @@ test "a path's estimate is the mean of its remembered totals" {
 }
 
 test "batches are counted across paths, and what's left is shared among them" {
-  var learner = two_by_two(Options { batch_size: 3 })
+  var learner = network.learner(Options { batch_size: 3 })
   learner.report(["north", "old"], 40.0)
   learner.report(["south", "old"], 34.0)
   learner.report(["north", "new"], 30.0)
@@ -60,7 +49,7 @@ test "batches are counted across paths, and what's left is shared among them" {
 }
 
 test "steps whose trips are forgotten have no cost, and are inseparable again" {
-  var learner = two_by_two(Options { batch_size: 2 })
+  var learner = network.learner(Options { batch_size: 2 })
   learner.report(["north", "old"], 40.0)
   learner.report(["north", "new"], 30.0)
   learner.report(["south", "old"], 34.0)
@@ -74,7 +63,7 @@ test "steps whose trips are forgotten have no cost, and are inseparable again" {
 }
 
 test "failures and refused reports aren't counted, and forgetting ends no rest" {
-  var learner = two_by_two(Options { batch_size: 2 })
+  var learner = network.learner(Options { batch_size: 2 })
   for total in [10.0, 20.0, 30.0] { learner.report(["north", "old"], total) }
   for _ in 0..3 { learner.report_failure(["south", "new"]) }
   expect learner.report(["north", "old"], 1e13) fails BadTotal { .. }
@@ -89,7 +78,7 @@ test "failures and refused reports aren't counted, and forgetting ends no rest" 
 }
 
 test "strikes that a forgotten total cleared stay cleared" {
-  var learner = two_by_two(Options { batch_size: 1 })
+  var learner = network.learner(Options { batch_size: 1 })
   for _ in 0..2 { learner.report_failure(["south", "new"]) }
   learner.report(["south", "old"], 34.0)
   learner.report(["north", "old"], 40.0)
@@ -99,21 +88,24 @@ test "strikes that a forgotten total cleared stay cleared" {
 
 test "a total at the limit leaves no trace once it's forgotten" {
   paths: List<List<Text>> = [["north", "old"], ["south", "old"], ["north", "new"], ["south", "new"]]
-  var learner = two_by_two(Options { batch_size: 100 })
+  var learner = network.learner(Options { batch_size: 100 })
   learner.report(paths[0], 1e12)
-  for at in 1..199 { learner.report(paths[at % 4], true_total(paths[at % 4])) }
+  for at in 1..199 {
+    learner.report(paths[at % 4], network.true_total(paths[at % 4]))
+  }
+
   expect learner.estimate(paths[0]) is some(spoiled) and spoiled.total > 1e9
 
   learner.report(paths[3], 24.0)
   for path in paths {
     expect learner.estimate(path) is some(estimate)
-      and (estimate.total - true_total(path)).abs() <= 1e-6
+      and (estimate.total - network.true_total(path)).abs() <= 1e-6
   }
 }
 
 test "paths whose totals are forgotten are explored again, even with revisits off" {
   min_trips = each(1, 3)
-  var learner = two_by_two(Options { batch_size: 20, min_trips, keeps_exploring: false })
+  var learner = network.learner(Options { batch_size: 20, min_trips, keeps_exploring: false })
   _ = learner.run(40)
   expect learner.estimate(["north", "old"]) is none
 
@@ -126,7 +118,7 @@ test "paths whose totals are forgotten are explored again, even with revisits of
 }
 
 test "with batches too small to hold the exploring set, its paths still take turns" {
-  var learner = two_by_two(Options { batch_size: 1 })
+  var learner = network.learner(Options { batch_size: 1 })
   set = learner.exploring_set()
   for at, trip in learner.run(30) {
     expect trip == Suggestion { path: set[at % 3], is_exploring: true }
@@ -134,6 +126,6 @@ test "with batches too small to hold the exploring set, its paths still take tur
 }
 
 test "forgetting leaves the revisits as they were, if it leaves enough evidence" {
-  var forgetful = two_by_two(Options { batch_size: 50 }), steady = two_by_two(Options {})
+  var forgetful = network.learner(Options { batch_size: 50 }), steady = network.learner(Options {})
   expect forgetful.run(300) == steady.run(300)
 }

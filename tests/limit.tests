@@ -1,19 +1,8 @@
 // Totals at the limit and beyond it, on README.md's network.
-import routes { BadTotal, Learner, Step }
+import routes { BadTotal, Learner }
+import ./networks { readme_network }
 
-fn two_by_two() -> Learner {
-  steps = [
-    Step { name: "north", from: "client", to: "hub" },
-    Step { name: "south", from: "client", to: "hub" },
-    Step { name: "old", from: "hub", to: "done" },
-    Step { name: "new", from: "hub", to: "done" },
-  ]
-  Learner.new("client", "done", steps)
-}
-
-fn true_total(path: [Text]) -> F64 {
-  (if path.has("south") { 4.0 } else { 10.0 }) + (if path.has("new") { 20.0 } else { 30.0 })
-}
+const network = readme_network()
 
 // Closes `old`, makes trips with their true totals, and checks what's learned of the other paths.
 fn expect_recovery(take learner: Learner, trip_count: Int, tolerance: F64) {
@@ -21,7 +10,7 @@ fn expect_recovery(take learner: Learner, trip_count: Int, tolerance: F64) {
   for _ in 0..trip_count {
     next = learner.next_path() else panic("some path is open")
     expect next.is_exploring or next.path == ["south", "new"]
-    learner.report(next.path, true_total(next.path))
+    learner.report(next.path, network.true_total(next.path))
   }
 
   expect learner.estimate(["north", "new"]) is some(north) and north.total.is_near(30.0, tolerance)
@@ -29,21 +18,21 @@ fn expect_recovery(take learner: Learner, trip_count: Int, tolerance: F64) {
 }
 
 test "a clock's nanoseconds are refused as a total, and spoil nothing" {
-  var learner = two_by_two()
+  var learner = network.learner()
   expect learner.next_path() is some(first) and first.path == ["north", "old"]
   expect learner.report(["north", "old"], 1e18) fails BadTotal { .. }
   expect_recovery(learner, 10_000, 1e-6)
 }
 
 test "a total at the limit is accepted, and spoils nothing once its step is closed" {
-  var learner = two_by_two()
+  var learner = network.learner()
   expect learner.next_path() is some(first) and first.path == ["north", "old"]
   learner.report(["north", "old"], each(1e12, -1e12))
   expect_recovery(learner, 10_000, 0.001)
 }
 
 test "totals beyond the limit change no estimate" {
-  var learner = two_by_two()
+  var learner = network.learner()
   learner.report(["north", "old"], 40.0)
   learner.report(["south", "old"], 34.0)
   learner.report(["north", "new"], 30.0)
@@ -57,7 +46,7 @@ test "totals beyond the limit change no estimate" {
 }
 
 test "a total beyond the limit tells no steps apart" {
-  var learner = two_by_two()
+  var learner = network.learner()
   learner.report(["north", "old"], 40.0)
   learner.report(["south", "new"], 24.0)
   expect learner.inseparable_steps() == [["north", "old"], ["south", "new"]]
@@ -72,7 +61,7 @@ test "a total beyond the limit tells no steps apart" {
 // conflict among the four paths, each in inverse proportion to its trips.
 test "the rounding from a total at the limit doesn't grow with the trips" {
   set_time_limit(120s)
-  var learner = two_by_two()
+  var learner = network.learner()
   trip_count = each(1_000, 100_000, 1_000_000)
   learner.report(["north", "old"], 40.0)
   learner.report(["south", "old"], 34.0)

@@ -1,26 +1,12 @@
 // Outages in networks of several stages, with the default options.
-import routes { Learner, Step, Suggestion }
+import routes { Learner, Suggestion }
+import ./networks { many_stages, three_stages }
 
-// The step "2:0" is the first choice in the third stage.
-fn stages(count: Size) -> Learner {
-  steps = List.filled_by(3 * count, i => Step {
-    name: "{i / 3}:{i % 3}",
-    from: "{i / 3}",
-    to: "{i / 3 + 1}",
-  })
-
-  Learner.new("0", "{count}", steps)
-}
-
-const delays = [[12.0, 7.0, 19.0], [31.0, 40.0, 24.0], [35.0, 50.0, 43.0]]
-
-fn true_total(path: [Text]) -> F64 {
-  path.sum(name => delays[Int(name[0] - '0')][Int(name[2] - '0')])
-}
+const network = three_stages()
 
 // A Learner on three stages, which hears of each failure `lag` suggestions late.
 type Sender {
-  learner: Learner = stages(3),
+  learner: Learner = network.learner(),
   lag: Int = 0,
   turn: Int = 0,
   unreported: Deque<(Int, List<Text>)> = Deque(),
@@ -33,7 +19,7 @@ fn Sender.run(edit self, count: Size, is_down: fn(List<Text>) -> Bool) -> List<S
     if is_down(next.path) {
       @unreported.push_back((@turn + @lag, next.path))
     } else {
-      @learner.report(next.path, true_total(next.path))
+      @learner.report(next.path, network.true_total(next.path))
     }
 
     if @unreported.first() is some((turn, path)) and turn == @turn {
@@ -53,12 +39,12 @@ test "few trips fail while the best relay is down, and it's used again once it w
   trips = sender.run(3000, path => path.has("1:2"))
   expect trips.count(trip => trip.path.has("1:2")) <= most_failures
   expect sender.learner.resting_steps() == ["1:2"]
-  expect trips[200..].all(trip => trip.is_exploring or true_total(trip.path) == 73.0)
+  expect trips[200..].all(trip => trip.is_exploring or network.true_total(trip.path) == 73.0)
 
   after = sender.run(300, _ => false)
   expect sender.learner.resting_steps().is_empty()
   expect after.last_where(trip => not trip.is_exploring) is some(best)
-    and true_total(best.path) == 66.0
+    and network.true_total(best.path) == 66.0
 }
 
 test "a failure now and then rests nothing" {
@@ -67,7 +53,7 @@ test "a failure now and then rests nothing" {
   for _ in 0..50 {
     trips = sender.run(99, _ => false) + sender.run(1, _ => true)
     expect trips.all(trip => not trip.is_retry)
-    expect trips.all(trip => trip.is_exploring or true_total(trip.path) == 66.0)
+    expect trips.all(trip => trip.is_exploring or network.true_total(trip.path) == 66.0)
   }
 }
 
@@ -96,14 +82,14 @@ fn Learner.failures_until(edit self, needed: [Text], limit: Int) -> Int {
 }
 
 test "after everything has failed, the one path that works is found" {
-  var learner = stages(3)
+  var learner = network.learner()
   expect learner.failures_until(["no such step"], 200) == 200
   working: List<Text> = ["0:{each(0..3)}", "1:{each(0..3)}", "2:{each(0..3)}"]
   expect learner.failures_until(working, 500) < 108
 }
 
 test "so is a way through ten stages, with one choice working in the first and one in the last" {
-  var learner = stages(10)
+  var learner = many_stages(10).learner()
   expect learner.failures_until(["no such step"], 200) == 200
   expect learner.failures_until(["0:{each(0..3)}", "9:{each(0..3)}"], 500) < 500
 }

@@ -2,6 +2,7 @@
 import random
 import routes { Learner, Options, Step }
 import ../core/samples { random_dag }
+import ./networks { three_stages }
 
 // `lag` is the most suggestions that are made while one trip is under way.
 fn advised_batch_size(set_size: Int, min_trips: Int, lag: Int) -> Int {
@@ -24,23 +25,14 @@ fn Learner.run(
   })
 }
 
-const delays = [[12.0, 7.0, 19.0], [31.0, 40.0, 24.0], [35.0, 50.0, 43.0]]
-
-// The step "2:0" is the first choice in the third stage.
-fn true_total(path: [Text]) -> F64 {
-  path.sum(name => delays[Int(name[0] - '0')][Int(name[2] - '0')])
-}
-
 test "at the advised batch size, few trips explore on three stages, however late their totals" {
   set_time_limit(120s)
   lag = each(0, 10, 100)
-  steps =
-    List.filled_by(9, i => Step { name: "{i / 3}:{i % 3}", from: "{i / 3}", to: "{i / 3 + 1}" })
-
-  var learner = Learner.new("0", "3", steps, Options { batch_size: advised_batch_size(7, 1, lag) })
+  network = three_stages()
+  var learner = network.learner(Options { batch_size: advised_batch_size(7, 1, lag) })
   expect learner.exploring_set().size == 7
 
-  trips = learner.run(100_000, () => lag, path => true_total(path))
+  trips = learner.run(100_000, () => lag, path => network.true_total(path))
   expect trips[50_000..].count(is_exploring => is_exploring) <= 3000
 }
 
