@@ -1,6 +1,6 @@
 import random
 import ./dag { total_cost }
-import ./samples { nearly_spanning_turns, open_paths, random_dag, rank }
+import ./samples { nearly_spanning_turns, open_paths, random_dag, rank, turning_at }
 
 data Trip { path: List<Size>, total: F64 }
 
@@ -123,11 +123,6 @@ test "at any age, a fit knows just what its trips span, and goes on learning" (s
     // The totals are in the hundreds.
     expect fit.smallest_costs().all(cost => cost.abs() < 10_000.0)
   }
-}
-
-// A path through stages of two steps each, which takes the second step in the given stages.
-fn turning_at(stage_count: Size, turns: [Int]) -> List<Size> {
-  List.filled_by(stage_count, stage => 2 * stage + Int(turns.has(stage)))
 }
 
 // With a sliding pattern of turns, each path is nearly a mix of the others: the exact solution

@@ -23,6 +23,11 @@ pub fn stages(count: Size, width: Size) -> Dag {
   Dag { place_count: count + 1, start: 0, finish: count, links }
 }
 
+// A path through stages of two steps each, which takes the second step in the given stages.
+pub fn turning_at(stage_count: Size, turns: [Int]) -> List<Size> {
+  List.filled_by(stage_count, stage => 2 * stage + Int(turns.has(stage)))
+}
+
 // Paths through stages of two steps each, as the stages in which each takes the second step. They
 // leave one cost open. Its weight is 1 in the last pair of stages, and halves in each earlier pair.
 pub fn nearly_spanning_turns(stage_count: Size) -> List<List<Int>> {

@@ -1,9 +1,10 @@
 // Compares a Learner's estimates with the exact least-squares fit, when one total is huge.
 import big { Integer }
 import random
-import routes { Learner, Options, Step }
+import routes { Learner, Options }
 import ../core/dag { Dag }
 import ../core/samples { open_paths, random_dag, stages }
+import ./networks { named, numbered, numbered_network }
 
 // `count` trips that took the same path, and had the same total. That's a whole number.
 data Run { path: List<Size>, total: F64, count: Int = 1 }
@@ -48,21 +49,9 @@ fn ExactFit.total(self, path: [Size]) -> F64 {
   sum.divide_to_float(@denominator) else panic("totals are finite")
 }
 
-fn named(path: [Size]) -> List<Text> { path.map(step => "{step}") }
-
-fn learner_on(graph: Dag, options: Options = Options {}) -> Learner {
-  steps = List.filled_by(graph.links.size, i => Step {
-    name: "{i}",
-    from: "{graph.links[i].from}",
-    to: "{graph.links[i].to}",
-  })
-
-  Learner.new("{graph.start}", "{graph.finish}", steps, options)
-}
-
 fn Learner.suggest(edit self) -> List<Size> {
   next = @next_path() else panic("some path is open")
-  next.path.map(name => Size(name.to_int() else panic("names are numbers")))
+  numbered(next.path)
 }
 
 // Checks README.md's bound on rounding, for each of these paths that has an estimate.
@@ -80,7 +69,7 @@ fn needs_wider_bound(graph: Dag) -> Bool { [stages(4, 3), stages(5, 2), stages(5
 
 // Reports the runs, and checks each of these paths against the fit of those that were accepted.
 fn expect_exact_fit(graph: Dag, paths: [List<Size>], runs: [Run]) {
-  var learner = learner_on(graph), accepted = List<Run>()
+  var learner = numbered_network(graph).learner(), accepted = List<Run>()
   for run in runs {
     names = named(run.path)
     {
@@ -176,7 +165,7 @@ test "a total at the limit spoils nothing while it counts, and leaves no trace a
   batch_size = rng.between(1, 20)
   if paths.is_empty() { return }
 
-  var learner = learner_on(graph, Options { batch_size })
+  var learner = numbered_network(graph).learner(Options { batch_size })
   huge_turn = rng.below(2 * batch_size)
   for turn in 0..4 * batch_size {
     path = learner.suggest()
@@ -203,7 +192,7 @@ fn true_total(path: [Size]) -> F64 { path.sum(step => 1.0 + F64(step % 3)) }
 
 test "the bound holds on a hundred stages, with the Learner's own trips" {
   set_time_limit(120s)
-  var learner = learner_on(stages(100, 3))
+  var learner = numbered_network(stages(100, 3)).learner()
   for trip in 1..=202 {
     path = learner.suggest()
     learner.report(named(path), if trip == 2 { 1e12 } else { true_total(path) })
@@ -216,7 +205,9 @@ test "the bound holds on a hundred stages, with the Learner's own trips" {
 
 test "the bound holds on a hundred stages as steps close and reopen" {
   set_time_limit(120s)
-  var learner = learner_on(stages(100, 3)), closed = List<Text>(), paths = List<List<Size>>()
+  var learner = numbered_network(stages(100, 3)).learner()
+  var closed = List<Text>()
+  var paths = List<List<Size>>()
   for trip in 1..=202 {
     if trip % 3 == 0 {
       learner.reopen(closed)
@@ -241,7 +232,7 @@ fn random_path(edit rng: random.Rng, stage_count: Size, width: Size) -> List<Siz
 // It takes 21 trips to fix the totals of ten stages, and estimates are at their wildest just then.
 test "the bound holds with random trips that only just fix the totals" (seed: u32) {
   set_time_limit(120s)
-  var rng = random.new(seed), learner = learner_on(stages(10, 3))
+  var rng = random.new(seed), learner = numbered_network(stages(10, 3)).learner()
   paths = List.filled_by(60, _ => random_path(edit rng, 10, 3))
   trip_count = rng.between(20, 22)
   var runs = paths[..trip_count].map(path => Run { path, total: true_total(path) })
@@ -257,7 +248,7 @@ test "the bound holds with the Learner's own trips, whichever steps close" (seed
   var rng = random.new(seed), runs = List<Run>(), closed = List<Text>()
   stage_count = rng.between(5, 15)
   graph = stages(stage_count, 3)
-  var learner = learner_on(graph)
+  var learner = numbered_network(graph).learner()
   huge_turn = rng.below(stage_count)
   for turn in 0..2 * stage_count + rng.below(10) {
     if rng.chance(0.4) {
@@ -301,7 +292,7 @@ test "rare trips miss 0.01 on three stages, but only for paths with little evide
     Run { path: [1, 3, 8], total: 90.0 },
     Run { path: [0, 4, 6], total: 1e12 },
   ]
-  var learner = learner_on(stages(3, 3))
+  var learner = numbered_network(stages(3, 3)).learner()
   for run in runs {
     for _ in 0..run.count { learner.report(named(run.path), run.total) }
   }

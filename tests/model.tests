@@ -1,18 +1,12 @@
 // Drives a Learner through its public calls, on random networks, and checks each answer against a
 // list of every path and every trip that's remembered.
 import random
-import routes { Learner, Options, Step, Suggestion, TripCount }
+import routes { Learner, Options, Suggestion, TripCount }
 import ../core/dag { Dag }
 import ../core/samples { open_paths, random_dag, rank }
+import ./networks { TestNetwork, named, numbered, numbered_network }
 
 data Trip { path: List<Size>, total: F64 }
-
-// Steps are named by their numbers here, and the Learner gets them in a shuffled order.
-fn named(path: [Size]) -> List<Text> { path.map(step => "{step}") }
-
-fn numbered(path: [Text]) -> List<Size> {
-  path.map(name => Size(name.to_int() else panic("names are numbers")))
-}
 
 fn Learner.expected_total(self, path: [Size]) -> F64 {
   @estimate(named(path))?.total else panic("{path} should have an estimate")
@@ -120,15 +114,10 @@ fn Blame.expect_fits(edit self, next: Suggestion, open: [List<Size>]) {
   @was_retry = next.is_retry
 }
 
-fn shuffled_steps(graph: Dag, edit rng: random.Rng) -> List<Step> {
-  var steps = List.filled_by(graph.links.size, i => Step {
-    name: "{i}",
-    from: "p{graph.links[i].from}",
-    to: "p{graph.links[i].to}",
-  })
-
-  rng.shuffle(edit steps)
-  steps
+fn shuffled_network(graph: Dag, edit rng: random.Rng) -> TestNetwork {
+  var network = numbered_network(graph)
+  rng.shuffle(edit network.steps)
+  network
 }
 
 fn random_options(edit rng: random.Rng, batch_size: TripCount?) -> Options {
@@ -160,12 +149,12 @@ fn expect_every_rule(seed: u32, failure_rate: F64, batch_size: TripCount? = none
   var rng = random.new(seed)
   graph = random_dag(edit rng)
   size = graph.links.size
-  steps = shuffled_steps(graph, edit rng)
+  network = shuffled_network(graph, edit rng)
 
   var is_open = List.filled(size, true), under_way = List<List<Size>>(), trips = List<Trip>()
   every_path = open_paths(graph, is_open)
   options = random_options(edit rng, batch_size)
-  var learner = Learner.new("p{graph.start}", "p{graph.finish}", steps, options) catch e {
+  var learner = network.learner(options) catch e {
     expect e is :no_path and every_path.is_empty()
     return
   }
@@ -263,8 +252,7 @@ fn expect_trips_get_through(seed: u32, batch_size: TripCount?) {
   kept = rng.choice(paths) else return
   working = paths.filter(path => path == kept or rng.chance(0.1))
   options = random_options(edit rng, batch_size)
-  steps = shuffled_steps(graph, edit rng)
-  var learner = Learner.new("p{graph.start}", "p{graph.finish}", steps, options)
+  var learner = shuffled_network(graph, edit rng).learner(options)
   learner.close(
     named(
       List<Size>
@@ -305,8 +293,7 @@ test "while no path is usable, retries take the latest total's path and every ot
   if open.is_empty() { return }
 
   options = random_options(edit rng, batch_size: none)
-  steps = shuffled_steps(graph, edit rng)
-  var learner = Learner.new("p{graph.start}", "p{graph.finish}", steps, options)
+  var learner = shuffled_network(graph, edit rng).learner(options)
   learner.close(named(List<Size>.filled_by(size, step => step).filter(step => not is_open[step])))
 
   var retries = List<List<Size>>()
@@ -338,8 +325,7 @@ test "while a step keeps resting, no open path through it goes untried for good"
   paths = open_paths(graph, List.filled(size, true))
   sought = rng.choice(paths) else return
   options = random_options(edit rng, batch_size: none)
-  steps = shuffled_steps(graph, edit rng)
-  var learner = Learner.new("p{graph.start}", "p{graph.finish}", steps, options)
+  var learner = shuffled_network(graph, edit rng).learner(options)
   for _ in 0..options.strikes_to_rest { learner.report_failure(named(sought)) }
 
   // No total is reported for these steps, so they keep resting.

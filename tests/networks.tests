@@ -1,5 +1,7 @@
 // The networks that tests share. Each knows the true delays of its steps, which a Learner doesn't.
 import routes { Learner, Options, Step }
+import ../core/dag { Dag }
+import ../core/samples { stages }
 
 pub data TestNetwork {
   start: Text,
@@ -49,4 +51,26 @@ fn staged_network(delays: [List<F64>]) -> TestNetwork {
   }
 
   network
+}
+
+// The graph, with each step named by its number. The steps take the given delays in turn.
+pub fn numbered_network(graph: Dag, delays: List<F64> = [1.0]) -> TestNetwork {
+  var network = TestNetwork { start: "p{graph.start}", finish: "p{graph.finish}" }
+  for step, link in graph.links {
+    network.add("{step}", "p{link.from}", "p{link.to}", delays[step % delays.size])
+  }
+
+  network
+}
+
+// These two translate between the graph's steps and their names in a `numbered_network`.
+pub fn named(steps: [Size]) -> List<Text> { steps.map(step => "{step}") }
+
+pub fn numbered(names: [Text]) -> List<Size> {
+  names.map(name => Size(name.to_int() else panic("names are numbers")))
+}
+
+// Numbered stages of two choices, which take 2 and 1. `samples.turning_at` gives its paths.
+pub fn two_lanes(stage_count: Size) -> TestNetwork {
+  numbered_network(stages(stage_count, 2), [2.0, 1.0])
 }

@@ -1,8 +1,8 @@
 // README.md's advice on batch sizes, when totals come in late.
 import random
-import routes { Learner, Options, Step }
+import routes { Learner, Options }
 import ../core/samples { random_dag }
-import ./networks { three_stages }
+import ./networks { numbered_network, three_stages }
 
 // `lag` is the most suggestions that are made while one trip is under way.
 fn advised_batch_size(set_size: Int, min_trips: Int, lag: Int) -> Int {
@@ -39,24 +39,16 @@ test "at the advised batch size, few trips explore on three stages, however late
 test "at that size, at most 5% explore besides revisits, on any network" (seed: u32) {
   set_time_limit(120s)
   var rng = random.new(seed)
-  graph = random_dag(edit rng)
-  steps = List.filled_by(graph.links.size, i => Step {
-    name: "{i}",
-    from: "{graph.links[i].from}",
-    to: "{graph.links[i].to}",
-  })
-
-  start = "{graph.start}"
-  finish = "{graph.finish}"
-  plain = Learner.new(start, finish, steps) catch :no_path { return }
+  network = numbered_network(random_dag(edit rng))
+  plain = network.learner() catch :no_path { return }
   min_trips = rng.between(1, 4)
   lag = rng.below(40)
   batch_size = advised_batch_size(plain.exploring_set().size, min_trips, lag)
-  var learner =
-    Learner.new(start, finish, steps, Options { min_trips, keeps_exploring: false, batch_size })
+  var learner = network.learner(Options { min_trips, keeps_exploring: false, batch_size })
 
   // Unless every trip takes the longest, totals come in out of order.
   shortest = if rng.chance(0.5) { lag } else { 0 }
-  trips = learner.run(6 * batch_size, () => rng.between(shortest, lag), path => F64(path.size))
+  trips =
+    learner.run(6 * batch_size, () => rng.between(shortest, lag), path => network.true_total(path))
   expect 20 * trips.count(is_exploring => is_exploring) <= trips.size
 }
