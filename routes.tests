@@ -1,4 +1,5 @@
 import ./tests/networks { TestNetwork, readme_network }
+import ./tests/sender { Sender, suggest }
 
 // README.md's network, and a cache that skips both of its stages.
 fn shop_network() -> TestNetwork {
@@ -9,13 +10,11 @@ fn shop_network() -> TestNetwork {
 
 const shop = shop_network()
 
-fn Learner.suggest(edit self) -> Suggestion { @next_path() else panic("some path is open") }
-
 // Makes trips until one doesn't explore, and returns how many did.
 fn Learner.explore(edit self) -> Int {
   var count = 0
   loop {
-    next = @suggest()
+    next = suggest(edit self)
     if not next.is_exploring { return count }
     @report(next.path, shop.true_total(next.path))
     count += 1
@@ -26,7 +25,7 @@ test "it explores four of the five paths, and then takes the cheapest" {
   var learner = shop.learner(Options { keeps_exploring: false })
   expect learner.exploring_set().size == 4
   expect learner.explore() == 4
-  expect learner.suggest() == Suggestion { path: ["south", "new"], is_exploring: false }
+  expect suggest(edit learner) == Suggestion { path: ["south", "new"], is_exploring: false }
 }
 
 test "the best path can be one that no trip has taken" {
@@ -77,12 +76,12 @@ test "min_trips still holds after a step closes, and after it reopens" {
 
 test "trips that are under way together explore different paths, and may end in any order" {
   var learner = shop.learner(), under_way = List<List<Text>>()
-  for _ in 0..4 { under_way.push(learner.suggest().path) }
+  for _ in 0..4 { under_way.push(suggest(edit learner).path) }
   expect under_way == learner.exploring_set()
 
   // The first trip's total is lost, so its path is suggested again.
   for path in reverse under_way[1..] { learner.report(path, shop.true_total(path)) }
-  expect learner.suggest() == Suggestion { path: under_way[0], is_exploring: true }
+  expect suggest(edit learner) == Suggestion { path: under_way[0], is_exploring: true }
   expect learner.explore() == 1
 }
 
@@ -104,7 +103,7 @@ test "totals may be negative, tiny or huge" {
   scale = each(-1.0, 1e-200, max_total / 40.0, -max_total / 40.0)
   for path in learner.exploring_set() { learner.report(path, scale * shop.true_total(path)) }
   expected: List<Text> = if scale > 0.0 { ["south", "new"] } else { ["north", "old"] }
-  expect learner.suggest() == Suggestion { path: expected, is_exploring: false }
+  expect suggest(edit learner) == Suggestion { path: expected, is_exploring: false }
 }
 
 test "exploring goes on, evenly and ever more rarely" {
@@ -113,7 +112,7 @@ test "exploring goes on, evenly and ever more rarely" {
 
   // With the trip that ended `explore`, these make 50 rounds: 4 * (2 + 3 + … + 51) trips.
   for _ in 1..5300 {
-    next = learner.suggest()
+    next = suggest(edit learner)
     if next.is_exploring { visits.increment(next.path) }
   }
 
@@ -124,7 +123,7 @@ test "exploring goes on, evenly and ever more rarely" {
 fn Learner.revisits_among(edit self, count: Int) -> List<Int> {
   var turns = List<Int>()
   for turn in 1..=count {
-    if @suggest().is_exploring { turns.push(turn) }
+    if suggest(edit self).is_exploring { turns.push(turn) }
   }
 
   turns
@@ -163,16 +162,12 @@ test "a step that keeps closing and reopening neither ends the revisits nor hurr
 // rounds the fit keeps about 60 / (k + 4) of that error, so it takes 57 rounds, or 6,700 trips.
 test "one unlucky trip hides the best path only if exploring stops" {
   keeps_exploring = each(true, false)
-  var learner = shop.learner(Options { keeps_exploring }), best = List<Text>()
-  learner.report(["south", "new"], 44.0)
-  for _ in 0..7200 {
-    next = learner.suggest()
-    learner.report(next.path, shop.true_total(next.path))
-    if not next.is_exploring { best = next.path }
-  }
+  var sender = Sender.new(shop, Options { keeps_exploring })
+  sender.learner.report(["south", "new"], 44.0)
+  trips = sender.run(7200)
 
   expected: List<Text> = if keeps_exploring { ["south", "new"] } else { ["cache"] }
-  expect best == expected
+  expect trips.last_where(trip => not trip.is_exploring) is some(best) and best.path == expected
 }
 
 test "a closed step is avoided until it reopens, with nothing to learn again" {
@@ -180,19 +175,19 @@ test "a closed step is avoided until it reopens, with nothing to learn again" {
   _ = learner.explore()
   learner.close(["south", "cache"])
   expect learner.exploring_set().sorted() == [["north", "new"], ["north", "old"]]
-  expect learner.suggest() == Suggestion { path: ["north", "new"], is_exploring: false }
+  expect suggest(edit learner) == Suggestion { path: ["north", "new"], is_exploring: false }
 
   learner.reopen(["south", "cache"])
-  expect learner.suggest() == Suggestion { path: ["south", "new"], is_exploring: false }
+  expect suggest(edit learner) == Suggestion { path: ["south", "new"], is_exploring: false }
 }
 
 test "a step that was closed from the outset is explored when it opens" {
   var learner = shop.learner(Options { keeps_exploring: false })
   learner.close(["south"])
-  expect learner.explore() == 3 and learner.suggest().path == ["cache"]
+  expect learner.explore() == 3 and suggest(edit learner).path == ["cache"]
 
   learner.reopen(["south"])
-  expect learner.explore() > 0 and learner.suggest().path == ["south", "new"]
+  expect learner.explore() > 0 and suggest(edit learner).path == ["south", "new"]
 }
 
 test "there's no suggestion while every path is closed" {
@@ -201,7 +196,7 @@ test "there's no suggestion while every path is closed" {
   expect learner.next_path() is none and learner.exploring_set().is_empty()
 
   learner.reopen(["cache"])
-  expect learner.suggest().path == ["cache"]
+  expect suggest(edit learner).path == ["cache"]
 }
 
 test "a trip counts even if its step closed while it was under way" {
@@ -221,7 +216,7 @@ test "a health check that keeps reopening an open step doesn't restart explorati
   var learner = shop.learner()
   for path in learner.exploring_set() {
     learner.reopen(["cache"])
-    expect learner.suggest().path == path
+    expect suggest(edit learner).path == path
   }
 }
 

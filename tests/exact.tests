@@ -5,6 +5,7 @@ import routes { Learner, Options }
 import ../core/dag { Dag }
 import ../core/samples { open_paths, random_dag, stages }
 import ./networks { named, numbered, numbered_network }
+import ./sender { suggest }
 
 // `count` trips that took the same path, and had the same total. That's a whole number.
 data Run { path: List<Size>, total: F64, count: Int = 1 }
@@ -47,11 +48,6 @@ fn ExactFit.total(self, path: [Size]) -> F64 {
   var sum = Integer.from_int(0)
   for step in path { sum = sum.add(@numerators[step]) }
   sum.divide_to_float(@denominator) else panic("totals are finite")
-}
-
-fn Learner.suggest(edit self) -> List<Size> {
-  next = @next_path() else panic("some path is open")
-  numbered(next.path)
 }
 
 // Checks README.md's bound on rounding, for each of these paths that has an estimate.
@@ -168,7 +164,7 @@ test "a total at the limit spoils nothing while it counts, and leaves no trace a
   var learner = numbered_network(graph).learner(Options { batch_size })
   huge_turn = rng.below(2 * batch_size)
   for turn in 0..4 * batch_size {
-    path = learner.suggest()
+    path = numbered(suggest(edit learner).path)
     total = if turn == huge_turn { 1e12 } else { F64(rng.below(100)) }
     learner.report(named(path), total)
     remembered.push(Run { path, total })
@@ -194,7 +190,7 @@ test "the bound holds on a hundred stages, with the Learner's own trips" {
   set_time_limit(120s)
   var learner = numbered_network(stages(100, 3)).learner()
   for trip in 1..=202 {
-    path = learner.suggest()
+    path = numbered(suggest(edit learner).path)
     learner.report(named(path), if trip == 2 { 1e12 } else { true_total(path) })
   }
 
@@ -216,7 +212,7 @@ test "the bound holds on a hundred stages as steps close and reopen" {
       learner.close(closed)
     }
 
-    path = learner.suggest()
+    path = numbered(suggest(edit learner).path)
     learner.report(named(path), if trip == 1 { 1e12 } else { true_total(path) })
     paths.push(path)
   }
@@ -257,7 +253,7 @@ test "the bound holds with the Learner's own trips, whichever steps close" (seed
       learner.close(closed)
     }
 
-    path = learner.suggest()
+    path = numbered(suggest(edit learner).path)
     total = if turn == huge_turn { 1e12 } else { true_total(path) }
     learner.report(named(path), total)
     runs.push(Run { path, total })

@@ -1,45 +1,26 @@
 // Failed trips on README.md's network, with revisits off.
 import routes { BadTotal, Learner, Options, PathError, Suggestion }
 import ./networks { readme_network }
+import ./sender { Sender, report_failures, suggest }
 
 const network = readme_network()
 const no_revisits = Options { keeps_exploring: false }
 
-fn untaught(options: Options = no_revisits) -> Learner { network.learner(options) }
-
 fn taught(options: Options = no_revisits) -> Learner {
-  var learner = untaught(options)
+  var learner = network.learner(options)
   learner.report(["north", "old"], 40.0)
   learner.report(["south", "old"], 34.0)
   learner.report(["north", "new"], 30.0)
   learner
 }
 
-fn Learner.report_failures(edit self, path: [Text], count: Int) {
-  for _ in 0..count { @report_failure(path) }
-}
-
-fn Learner.suggest(edit self) -> Suggestion { @next_path() else panic("some path is open") }
-
-// Runs trips in which every path through a step that's `down` fails.
-fn Learner.run(edit self, count: Size, down: [Text] = []) -> List<Suggestion> {
-  List.filled_by(count, _ => {
-    next = @suggest()
-    if next.path.any(step => down.has(step)) {
-      @report_failure(next.path)
-    } else {
-      @report(next.path, network.true_total(next.path))
-    }
-
-    next
-  })
-}
+fn avoids_new(path: [Text]) -> Bool { not path.has("new") }
 
 fn best(take path: List<Text>) -> Suggestion { Suggestion { path, is_exploring: false } }
 
 fn with_new_resting(options: Options = no_revisits) -> Learner {
   var learner = taught(options)
-  learner.report_failures(["south", "new"], 2)
+  report_failures(edit learner, ["south", "new"], 2)
   expect learner.resting_steps().is_empty()
 
   learner.report(["south", "old"], 34.0)
@@ -47,7 +28,7 @@ fn with_new_resting(options: Options = no_revisits) -> Learner {
   expect learner.resting_steps() == ["new"]
 
   // The step that's resting explains these, so `south` gets no strike.
-  learner.report_failures(["south", "new"], 3)
+  report_failures(edit learner, ["south", "new"], 3)
   expect learner.resting_steps() == ["new"]
   learner
 }
@@ -72,7 +53,7 @@ test "the option sets how many strikes it takes, and a closed step gets them too
   strikes_to_rest = each(1, 2, 5)
   var learner = taught(Options { strikes_to_rest })
   if each(false, true) { learner.close(["new"]) }
-  learner.report_failures(["south", "new"], strikes_to_rest - 1)
+  report_failures(edit learner, ["south", "new"], strikes_to_rest - 1)
   expect learner.resting_steps().is_empty()
 
   learner.report_failure(["south", "new"])
@@ -88,36 +69,36 @@ test "a total ends its steps' rests and clears their strikes, unless it's refuse
   expect learner.resting_steps().is_empty()
 
   // `south` wasn't on that trip, so it still has a strike.
-  learner.report_failures(["south", "new"], 2)
+  report_failures(edit learner, ["south", "new"], 2)
   expect learner.resting_steps() == ["south"]
 }
 
 test "a resting step counts as closed, until a total ends its rest" {
   var learner = with_new_resting()
   expect learner.exploring_set().sorted() == [["north", "old"], ["south", "old"]]
-  expect learner.suggest() == best(["south", "old"])
+  expect suggest(edit learner) == best(["south", "old"])
 
   learner.report(["north", "new"], 30.0)
   expect learner.exploring_set().size == 3
-  expect learner.suggest() == best(["south", "new"])
+  expect suggest(edit learner) == best(["south", "new"])
 }
 
 test "with every path resting, each suggestion is a retry, and failures teach nothing" {
-  var learner = untaught()
-  learner.report_failures(["north", "old"], 3)
-  learner.report_failures(["south", "new"], 3)
-  expect learner.resting_steps() == ["north", "south", "old", "new"]
-  expect learner.exploring_set().is_empty()
+  var sender = Sender.new(network, no_revisits)
+  report_failures(edit sender.learner, ["north", "old"], 3)
+  report_failures(edit sender.learner, ["south", "new"], 3)
+  expect sender.learner.resting_steps() == ["north", "south", "old", "new"]
+  expect sender.learner.exploring_set().is_empty()
 
-  trips = learner.run(20, down: ["north", "south"])
+  trips = sender.run(20, works: _ => false)
   expect trips.all(trip => trip.is_retry and trip.is_exploring)
   expect Set.of(trips.map(trip => trip.path)).size == 4
-  expect trips.all(trip => learner.estimate(trip.path) is none)
-  expect learner.step_costs().is_empty()
-  expect learner.inseparable_steps() == [["north", "south", "old", "new"]]
+  expect trips.all(trip => sender.learner.estimate(trip.path) is none)
+  expect sender.learner.step_costs().is_empty()
+  expect sender.learner.inseparable_steps() == [["north", "south", "old", "new"]]
 
-  learner.close(["old", "new"])
-  expect learner.next_path() is none
+  sender.learner.close(["old", "new"])
+  expect sender.learner.next_path() is none
 }
 
 // Which of these suggestions are retries, counting from 1.
@@ -126,8 +107,8 @@ fn retries_among(trips: [Suggestion]) -> List<Int> {
 }
 
 test "a step that's down is retried ever more rarely, and comes back once it works" {
-  var learner = with_new_resting()
-  trips = learner.run(1000, down: ["new"])
+  var sender = Sender { network, learner: with_new_resting() }
+  trips = sender.run(1000, works: avoids_new)
   expect retries_among(trips) == [2, 5, 10, 19, 36, 69, 134, 263, 520, 777]
   expect trips.all(trip => {
     if trip.is_retry {
@@ -137,9 +118,9 @@ test "a step that's down is retried ever more rarely, and comes back once it wor
     }
   })
 
-  expect retries_among(learner.run(34)) == [34]
-  expect learner.resting_steps().is_empty()
-  expect learner.suggest() == best(["south", "new"])
+  expect retries_among(sender.run(34)) == [34]
+  expect sender.learner.resting_steps().is_empty()
+  expect suggest(edit sender.learner) == best(["south", "new"])
 }
 
 test "the option sets the longest wait, which grows whether or not a retry is reported" {
@@ -150,69 +131,74 @@ test "the option sets the longest wait, which grows whether or not a retry is re
     (Int.max_value(), [2, 5, 10, 19, 36]),
   )
 
-  var learner = with_new_resting(Options { keeps_exploring: false, longest_wait })
+  var sender = Sender {
+    network,
+    learner: with_new_resting(Options { keeps_exploring: false, longest_wait }),
+  }
+
   trips = if each(true, false) {
-    learner.run(40, down: ["new"])
+    sender.run(40, works: avoids_new)
   } else {
-    List.filled_by(40, _ => learner.suggest())
+    List.filled_by(40, _ => suggest(edit sender.learner))
   }
 
   expect retries_among(trips)[..5] == expected
 }
 
 test "each rest starts with a wait of 1" {
-  var learner = with_new_resting()
-  _ = learner.run(100, down: ["new"])
-  learner.report(["north", "new"], 30.0)
-  learner.report_failures(["south", "new"], 2)
-  learner.report(["south", "old"], 34.0)
-  learner.report_failure(["north", "new"])
-  expect retries_among(learner.run(10, down: ["new"])) == [2, 5, 10]
+  var sender = Sender { network, learner: with_new_resting() }
+  _ = sender.run(100, works: avoids_new)
+  sender.learner.report(["north", "new"], 30.0)
+  report_failures(edit sender.learner, ["south", "new"], 2)
+  sender.learner.report(["south", "old"], 34.0)
+  sender.learner.report_failure(["north", "new"])
+  expect retries_among(sender.run(10, works: avoids_new)) == [2, 5, 10]
 }
 
 test "two steps that rest together are retried apart, and the good one comes back" {
-  var learner = taught()
-  learner.report_failures(["south", "new"], 3)
-  expect learner.resting_steps() == ["south", "new"]
+  var sender = Sender { network, learner: taught() }
+  report_failures(edit sender.learner, ["south", "new"], 3)
+  expect sender.learner.resting_steps() == ["south", "new"]
 
-  trips = learner.run(4, down: ["new"])
+  trips = sender.run(4, works: avoids_new)
   expect trips[0] == best(["north", "old"]) and not trips[2].is_exploring
   expect retries_among(trips) == [2, 4]
   expect [trips[1].path, trips[3].path].sorted() == [["north", "new"], ["south", "old"]]
-  expect learner.resting_steps() == ["new"]
+  expect sender.learner.resting_steps() == ["new"]
 }
 
 test "a closed step isn't retried, and stays closed when its rest ends" {
-  var learner = with_new_resting()
-  learner.close(["new"])
-  expect retries_among(learner.run(100, down: ["new"])).is_empty()
-  expect learner.resting_steps() == ["new"]
+  var sender = Sender { network, learner: with_new_resting() }
+  sender.learner.close(["new"])
+  expect retries_among(sender.run(100, works: avoids_new)).is_empty()
+  expect sender.learner.resting_steps() == ["new"]
 
-  learner.reopen(["new"])
-  next = learner.suggest()
+  sender.learner.reopen(["new"])
+  next = suggest(edit sender.learner)
   expect next.is_retry and next.path.has("new")
 
-  learner.close(["new"])
-  learner.report(["south", "new"], 24.0)
-  expect learner.resting_steps().is_empty()
-  expect learner.run(100).all(trip => trip.path == ["south", "old"])
+  sender.learner.close(["new"])
+  sender.learner.report(["south", "new"], 24.0)
+  expect sender.learner.resting_steps().is_empty()
+  expect sender.run(100).all(trip => trip.path == ["south", "old"])
 }
 
 test "closing and reopening a resting step doesn't restart exploration" {
-  var learner = untaught(Options { strikes_to_rest: 1, min_trips: 5 })
+  var learner = network.learner(Options { strikes_to_rest: 1, min_trips: 5 })
   learner.report_failure(["north", "new"])
   learner.report(["north", "old"], 40.0)
   var left_alone = copy learner
   for _ in 0..10 {
     learner.close(["new"])
     learner.reopen(["new"])
-    expect learner.suggest() == left_alone.suggest()
+    expect suggest(edit learner) == suggest(edit left_alone)
   }
 }
 
 test "retries leave the revisits as they'd be with the step closed" {
-  var resting = with_new_resting(Options {}), closed = taught(Options {})
-  closed.close(["new"])
-  others = resting.run(300, down: ["new"]).filter(trip => not trip.is_retry)
+  var resting = Sender { network, learner: with_new_resting(Options {}) }
+  var closed = Sender { network, learner: taught(Options {}) }
+  closed.learner.close(["new"])
+  others = resting.run(300, works: avoids_new).filter(trip => not trip.is_retry)
   expect others.size == 300 - 8 and others == closed.run(others.size)
 }

@@ -1,6 +1,7 @@
 // Batch sizes on README.md's network.
 import routes { BadTotal, Learner, Options, PathError, Suggestion }
 import ./networks { readme_network }
+import ./sender { Sender, report_failures }
 
 const network = readme_network()
 
@@ -8,14 +9,6 @@ fn Learner.estimates(self, path: [Text], total: F64, evidence: F64) -> Bool {
   @estimate(path) is some(estimate)
     and estimate.total.is_near(total, 1e-9)
     and estimate.evidence.is_near(evidence, 1e-9)
-}
-
-fn Learner.run(edit self, count: Size) -> List<Suggestion> {
-  List.filled_by(count, _ => {
-    next = @next_path() else panic("some path is open")
-    @report(next.path, network.true_total(next.path))
-    next
-  })
 }
 
 test "a path's estimate is the mean of its remembered totals" {
@@ -65,7 +58,7 @@ test "steps whose trips are forgotten have no cost, and are inseparable again" {
 test "failures and refused reports aren't counted, and forgetting ends no rest" {
   var learner = network.learner(Options { batch_size: 2 })
   for total in [10.0, 20.0, 30.0] { learner.report(["north", "old"], total) }
-  for _ in 0..3 { learner.report_failure(["south", "new"]) }
+  report_failures(edit learner, ["south", "new"], 3)
   expect learner.report(["north", "old"], 1e13) fails BadTotal { .. }
   expect learner.report(["north"], 10.0) fails PathError.unfinished("hub")
   expect learner.estimates(["north", "old"], 20.0, 3.0)
@@ -79,7 +72,7 @@ test "failures and refused reports aren't counted, and forgetting ends no rest" 
 
 test "strikes that a forgotten total cleared stay cleared" {
   var learner = network.learner(Options { batch_size: 1 })
-  for _ in 0..2 { learner.report_failure(["south", "new"]) }
+  report_failures(edit learner, ["south", "new"], 2)
   learner.report(["south", "old"], 34.0)
   learner.report(["north", "old"], 40.0)
   learner.report_failure(["south", "new"])
@@ -105,27 +98,28 @@ test "a total at the limit leaves no trace once it's forgotten" {
 
 test "paths whose totals are forgotten are explored again, even with revisits off" {
   min_trips = each(1, 3)
-  var learner = network.learner(Options { batch_size: 20, min_trips, keeps_exploring: false })
-  _ = learner.run(40)
-  expect learner.estimate(["north", "old"]) is none
+  var sender = Sender.new(network, Options { batch_size: 20, min_trips, keeps_exploring: false })
+  _ = sender.run(40)
+  expect sender.learner.estimate(["north", "old"]) is none
 
-  trips = learner.run(20)
+  trips = sender.run(20)
   expect trips[0].is_exploring and trips.count(trip => trip.is_exploring) <= 3 * min_trips
   expect trips.all(trip => trip.is_exploring or trip.path == ["south", "new"])
-  for path in learner.exploring_set() {
-    expect learner.estimate(path) is some(estimate) and estimate.evidence >= F64(min_trips) - 1e-6
+  for path in sender.learner.exploring_set() {
+    expect sender.learner.estimate(path) is some(estimate)
+      and estimate.evidence >= F64(min_trips) - 1e-6
   }
 }
 
 test "with batches too small to hold the exploring set, its paths still take turns" {
-  var learner = network.learner(Options { batch_size: 1 })
-  set = learner.exploring_set()
-  for at, trip in learner.run(30) {
+  var sender = Sender.new(network, Options { batch_size: 1 })
+  set = sender.learner.exploring_set()
+  for at, trip in sender.run(30) {
     expect trip == Suggestion { path: set[at % 3], is_exploring: true }
   }
 }
 
 test "forgetting leaves the revisits as they were, if it leaves enough evidence" {
-  var forgetful = network.learner(Options { batch_size: 50 }), steady = network.learner(Options {})
+  var forgetful = Sender.new(network, Options { batch_size: 50 }), steady = Sender.new(network)
   expect forgetful.run(300) == steady.run(300)
 }

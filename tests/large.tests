@@ -1,6 +1,8 @@
 // Networks with far too many paths to list, where rounding has room to build up.
 import random
-import routes { Learner, Options, Step }
+import routes { Learner, Options }
+import ./networks { TestNetwork }
+import ./sender { Sender }
 
 const place_count = 40
 
@@ -33,34 +35,29 @@ fn least_delay(roads: [Road], closed: [Text]) -> F64 {
 
 test "without noise, one trip for each dimension finds the best of billions of paths" (seed: u32) {
   set_time_limit(120s)
-  var rng = random.new(seed), steps = List<Step>(), delays = Map<Text, F64>()
+  var rng = random.new(seed), network = TestNetwork { start: "0", finish: "{place_count - 1}" }
   roads = random_roads(edit rng)
   for number, road in roads {
-    steps.push(Step { name: "{number}", from: "{road.from}", to: "{road.to}" })
-    delays["{number}"] = road.delay
+    network.add("{number}", "{road.from}", "{road.to}", road.delay)
   }
 
-  var learner = Learner.new("0", "{place_count - 1}", steps, Options { keeps_exploring: false })
+  var sender = Sender.new(network, Options { keeps_exploring: false })
 
   // The paths of a graph with no dead ends span this many dimensions.
   dimensions = roads.size - place_count + 2
-  expect learner.exploring_set().size == dimensions
-  for _ in 0..dimensions {
-    next = learner.next_path() else panic("no step is closed")
-    expect next.is_exploring
-    learner.report(next.path, next.path.sum(step => delays[step]))
-  }
+  expect sender.learner.exploring_set().size == dimensions
+  expect sender.run(dimensions).all(trip => trip.is_exploring)
 
   // Close a step of the best path, again and again. The new exploring set may need a few trips.
   var closed = List<Text>()
-  while closed.size < 3 and learner.next_path() is some(next) {
-    total = next.path.sum(step => delays[step])
-    learner.report(next.path, total)
+  while closed.size < 3 and sender.learner.next_path() is some(next) {
+    total = network.true_total(next.path)
+    sender.learner.report(next.path, total)
     if next.is_exploring { continue }
 
     expect total.is_near(least_delay(roads, closed), 1e-9)
     closed.push(next.path[rng.below(next.path.size)])
-    learner.close(closed)
+    sender.learner.close(closed)
   }
 
   expect closed.size == 3 or least_delay(roads, closed) == F64.infinity()

@@ -1,20 +1,19 @@
 // Totals at the limit and beyond it, on README.md's network.
 import routes { BadTotal, Learner }
 import ./networks { readme_network }
+import ./sender { Sender }
 
 const network = readme_network()
 
 // Closes `old`, makes trips with their true totals, and checks what's learned of the other paths.
-fn expect_recovery(take learner: Learner, trip_count: Int, tolerance: F64) {
+fn expect_recovery(take learner: Learner, trip_count: Size, tolerance: F64) {
   learner.close(["old"])
-  for _ in 0..trip_count {
-    next = learner.next_path() else panic("some path is open")
-    expect next.is_exploring or next.path == ["south", "new"]
-    learner.report(next.path, network.true_total(next.path))
-  }
-
-  expect learner.estimate(["north", "new"]) is some(north) and north.total.is_near(30.0, tolerance)
-  expect learner.estimate(["south", "new"]) is some(south) and south.total.is_near(24.0, tolerance)
+  var sender = Sender { network, learner }
+  expect sender.run(trip_count).all(trip => trip.is_exploring or trip.path == ["south", "new"])
+  expect sender.learner.estimate(["north", "new"]) is some(north)
+    and north.total.is_near(30.0, tolerance)
+  expect sender.learner.estimate(["south", "new"]) is some(south)
+    and south.total.is_near(24.0, tolerance)
 }
 
 test "a clock's nanoseconds are refused as a total, and spoil nothing" {

@@ -5,6 +5,7 @@ import routes { Learner, Options, Suggestion, TripCount }
 import ../core/dag { Dag }
 import ../core/samples { open_paths, random_dag, rank }
 import ./networks { TestNetwork, named, numbered, numbered_network }
+import ./sender { report_failures, suggest }
 
 data Trip { path: List<Size>, total: F64 }
 
@@ -265,7 +266,7 @@ fn expect_trips_get_through(seed: u32, batch_size: TripCount?) {
   patience = (lag + 2) * size * options.strikes_to_rest + 4 * paths.size
   var under_way = List<List<Text>>(), failures_in_a_row = 0
   for _ in 0..2 * patience {
-    under_way.push(learner.next_path()?.path else panic("a path is open"))
+    under_way.push(suggest(edit learner).path)
     if under_way.size <= lag { continue }
 
     path = under_way.remove(0)
@@ -302,7 +303,7 @@ test "while no path is usable, retries take the latest total's path and every ot
     learner.report(named(latest), rng.normal())
     while learner.exploring_set().first() is some(usable) { learner.report_failure(usable) }
 
-    outage = List.filled_by(rng.between(1, 12), _ => numbered(learner.next_path()?.path else []))
+    outage = List.filled_by(rng.between(1, 12), _ => numbered(suggest(edit learner).path))
     if open.has(latest) {
       for end in 4..=outage.size { expect outage[end - 4..end].has(latest) }
     }
@@ -326,7 +327,7 @@ test "while a step keeps resting, no open path through it goes untried for good"
   sought = rng.choice(paths) else return
   options = random_options(edit rng, batch_size: none)
   var learner = shuffled_network(graph, edit rng).learner(options)
-  for _ in 0..options.strikes_to_rest { learner.report_failure(named(sought)) }
+  report_failures(edit learner, named(sought), options.strikes_to_rest)
 
   // No total is reported for these steps, so they keep resting.
   kept = rng.sample(sought, rng.between(1, sought.size))
@@ -334,7 +335,7 @@ test "while a step keeps resting, no open path through it goes untried for good"
   unrest = [0.0, 0.05, 0.5][seed % 3]
   patience = (20 + 8 * paths.size) * (options.longest_wait + 2 * size)
   var waited = 0
-  while learner.next_path()?.path != named(sought) {
+  while suggest(edit learner).path != named(sought) {
     waited += 1
     expect waited <= patience
     if not rng.chance(unrest) { continue }

@@ -1,6 +1,7 @@
 // Paths that work have to come back after failures, however many other steps are down.
-import routes { Learner, Options }
+import routes { Options, Suggestion }
 import ./networks { TestNetwork, many_stages, readme_network }
+import ./sender { Sender, report_failures }
 
 // The path that takes the choice `i + shift`, modulo 3, in each stage i.
 fn diagonal(stage_count: Size, shift: Int) -> List<Text> {
@@ -9,33 +10,9 @@ fn diagonal(stage_count: Size, shift: Int) -> List<Text> {
 
 fn avoids(path: [Text], steps: [Text]) -> Bool { not path.any(step => steps.has(step)) }
 
-type Sender { network: TestNetwork, learner: Learner }
-
-fn Sender.new(take network: TestNetwork, options: Options = Options {}) -> Sender {
-  Sender { learner: network.learner(options), network }
-}
-
-// Runs trips, and returns their paths.
-fn Sender.run(edit self, count: Size, works: fn(List<Text>) -> Bool) -> List<List<Text>> {
-  List.filled_by(count, _ => {
-    path = @learner.next_path()?.path else panic("some path is open")
-    if works(path) {
-      @learner.report(path, @network.true_total(path))
-    } else {
-      @learner.report_failure(path)
-    }
-
-    path
-  })
-}
-
-fn Sender.strike_out(edit self, path: [Text]) {
-  for _ in 0..3 { @learner.report_failure(path) }
-}
-
 // Has just this step rest, of all those on a path that takes it in place of `path[at]`.
 fn Sender.rest_beside(edit self, path: [Text], at: Size, step: Text) {
-  @strike_out(path[..at] + [step] + path[at + 1..])
+  report_failures(edit @learner, path[..at] + [step] + path[at + 1..], 3)
   @learner.report(path, @network.true_total(path))
 }
 
@@ -46,14 +23,19 @@ test "the only path that works is back within four trips of an outage, unless it
     for at, step in diagonal(10, shift) { sender.rest_beside(working, at, step) }
   }
 
-  _ = sender.run(1000, path => path == working)
-  if each(true, false) { sender.strike_out(working) } else { _ = sender.run(500, _ => false) }
+  _ = sender.run(1000, works: path => path == working)
+  if each(true, false) {
+    report_failures(edit sender.learner, working, 3)
+  } else {
+    _ = sender.run(500, works: _ => false)
+  }
+
   expect sender.learner.resting_steps().size == 30
 
   var closed = copy sender
   closed.learner.close(["4:1"])
-  expect closed.run(1000, path => path == working).all(path => not path.has("4:1"))
-  expect sender.run(4, path => path == working).has(working)
+  expect closed.run(1000, works: path => path == working).all(trip => not trip.path.has("4:1"))
+  expect sender.run(4, works: path => path == working).any(trip => trip.path == working)
 }
 
 test "a repaired branch of two steps is soon back, though other steps are down" {
@@ -65,18 +47,18 @@ test "a repaired branch of two steps is soon back, though other steps are down" 
   network.add("a", "client", "midway", 5.0)
   network.add("b", "midway", "p0", 5.0)
   var sender = Sender.new(network)
-  _ = sender.run(1000, _ => true)
+  _ = sender.run(1000)
 
   down = diagonal(stage_count, 0)
   for at, step in down {
     sender.rest_beside(["slow"] + diagonal(stage_count, 1), at + 1, step)
   }
 
-  _ = sender.run(5000, path => avoids(path, down + ["a"]))
+  _ = sender.run(5000, works: path => avoids(path, down + ["a"]))
   expect sender.learner.resting_steps() == ["a", "b"] + down
 
-  trips = sender.run(600, path => avoids(path, down))
-  expect trips.any(path => path.has("a") and avoids(path, down))
+  trips = sender.run(600, works: path => avoids(path, down))
+  expect trips.any(trip => trip.path.has("a") and avoids(trip.path, down))
 }
 
 // Retries vary by the order of the steps, so this tries each order of README.md's network.
@@ -93,33 +75,33 @@ fn is_in_one_region(path: [Text]) -> Bool { path.has("north") == path.has("old")
 const best_path: List<Text> = ["south", "new"]
 
 // The trips that follow three stray failures on the best path, once the crossed paths are down.
-fn trips_after_stray_failures(options: Options) -> List<List<Text>> {
+fn trips_after_stray_failures(options: Options) -> List<Suggestion> {
   var sender = Sender.new(in_each_order(), options)
-  _ = sender.run(1000, _ => true)
-  _ = sender.run(1000, is_in_one_region)
-  sender.strike_out(best_path)
-  sender.run(20_000, is_in_one_region)
+  _ = sender.run(1000)
+  _ = sender.run(1000, works: is_in_one_region)
+  report_failures(edit sender.learner, best_path, 3)
+  sender.run(20_000, works: is_in_one_region)
 }
 
 test "steps that only work together come back, and their path is the best again" {
   set_time_limit(120s)
   trips = trips_after_stray_failures(Options {})
-  expect trips[..5000].has(best_path)
-  expect trips[10_000..].count(path => path == best_path) >= 9000
-  expect trips.count(path => not is_in_one_region(path)) <= 400
+  expect trips[..5000].any(trip => trip.path == best_path)
+  expect trips[10_000..].count(trip => trip.path == best_path) >= 9000
+  expect trips.count(trip => not is_in_one_region(trip.path)) <= 400
 }
 
 test "they're tried, and few trips fail, even if the crossed paths have no remembered total" {
   set_time_limit(120s)
   trips = if each(true, false) {
     var sender = Sender.new(in_each_order())
-    sender.run(20_000, is_in_one_region)
+    sender.run(20_000, works: is_in_one_region)
   } else {
     trips_after_stray_failures(Options { batch_size: 1000 })
   }
 
-  expect trips[..5000].has(best_path)
-  expect trips.count(path => not is_in_one_region(path)) <= 1000
+  expect trips[..5000].any(trip => trip.path == best_path)
+  expect trips.count(trip => not is_in_one_region(trip.path)) <= 1000
 }
 
 test "with a place for each region, as README.md advises, it settles on the best path" {
@@ -129,7 +111,7 @@ test "with a place for each region, as README.md advises, it settles on the best
   network.add("south", "client", "south hub", 4.0)
   network.add("new", "south hub", "done", 20.0)
   var sender = Sender.new(network)
-  trips = sender.run(2000, is_in_one_region)
-  expect trips.all(is_in_one_region)
-  expect trips.count(path => path == best_path) >= 1900
+  trips = sender.run(2000, works: is_in_one_region)
+  expect trips.all(trip => is_in_one_region(trip.path))
+  expect trips.count(trip => trip.path == best_path) >= 1900
 }
