@@ -2,10 +2,9 @@
 // list of every path and every trip that's remembered.
 import random
 import routes { Learner, Options, Suggestion, TripCount }
-import ../core/dag { Dag }
 import ../core/samples { open_paths, random_dag, rank }
-import ./networks { TestNetwork, named, numbered, numbered_network }
-import ./sender { report_failures, suggest }
+import ./learners { random_options }
+import ./networks { named, numbered, shuffled_network }
 
 data Trip { path: List<Size>, total: F64 }
 
@@ -115,22 +114,6 @@ fn Blame.expect_fits(edit self, next: Suggestion, open: [List<Size>]) {
   @was_retry = next.is_retry
 }
 
-fn shuffled_network(graph: Dag, edit rng: random.Rng) -> TestNetwork {
-  var network = numbered_network(graph)
-  rng.shuffle(edit network.steps)
-  network
-}
-
-fn random_options(edit rng: random.Rng, batch_size: TripCount?) -> Options {
-  Options {
-    min_trips: rng.between(1, 4),
-    keeps_exploring: rng.chance(0.5),
-    strikes_to_rest: rng.between(1, 3),
-    longest_wait: rng.between(1, 9),
-    batch_size,
-  }
-}
-
 test "every rule holds as trips overlap and steps close and reopen" (seed: u32) {
   set_time_limit(120s)
   expect_every_rule(seed, failure_rate: 0.0)
@@ -231,122 +214,6 @@ fn expect_every_rule(seed: u32, failure_rate: F64, batch_size: TripCount? = none
 
   expect_fit(learner, size, every_path, trips)
   expect_groups(learner, size, trips)
-}
-
-test "while a path keeps working, trips keep getting through" (seed: u32) {
-  set_time_limit(120s)
-  expect_trips_get_through(seed, batch_size: none)
-}
-
-test "they keep getting through when old totals are forgotten" (seed: u32) {
-  set_time_limit(120s)
-  expect_trips_get_through(seed, batch_size: 1 + seed % 20)
-}
-
-// Any paths may be the ones that work, so a step can fail beside one step and not another. The
-// patience is enough for every step to strike out, and then for four retries for each path.
-fn expect_trips_get_through(seed: u32, batch_size: TripCount?) {
-  var rng = random.new(seed)
-  graph = random_dag(edit rng)
-  size = graph.links.size
-  paths = open_paths(graph, List.filled(size, true))
-  kept = rng.choice(paths) else return
-  working = paths.filter(path => path == kept or rng.chance(0.1))
-  options = random_options(edit rng, batch_size)
-  var learner = shuffled_network(graph, edit rng).learner(options)
-  learner.close(
-    named(
-      List<Size>
-        .filled_by(size, step => step)
-        .filter(step => not kept.has(step) and rng.chance(0.1))
-    )
-  )
-
-  lag = rng.below(4)
-  patience = (lag + 2) * size * options.strikes_to_rest + 4 * paths.size
-  var under_way = List<List<Text>>(), failures_in_a_row = 0
-  for _ in 0..2 * patience {
-    under_way.push(suggest(edit learner).path)
-    if under_way.size <= lag { continue }
-
-    path = under_way.remove(0)
-    if working.has(numbered(path)) {
-      learner.report(path, rng.normal())
-      failures_in_a_row = 0
-    } else {
-      learner.report_failure(path)
-      failures_in_a_row += 1
-    }
-
-    expect failures_in_a_row <= patience
-  }
-}
-
-// Totals end an outage now and then, which mustn't keep any path from its turn in the next ones.
-test "while no path is usable, retries take the latest total's path and every other" (seed: u32) {
-  set_time_limit(120s)
-  var rng = random.new(seed)
-  graph = random_dag(edit rng)
-  size = graph.links.size
-  is_open = graph.links.map(_ => rng.chance(0.9))
-  every_path = open_paths(graph, List.filled(size, true))
-  open = open_paths(graph, is_open)
-  if open.is_empty() { return }
-
-  options = random_options(edit rng, batch_size: none)
-  var learner = shuffled_network(graph, edit rng).learner(options)
-  learner.close(named(List<Size>.filled_by(size, step => step).filter(step => not is_open[step])))
-
-  var retries = List<List<Size>>()
-  while retries.size < 8 * open.size {
-    latest = every_path[rng.below(every_path.size)]
-    learner.report(named(latest), rng.normal())
-    while learner.exploring_set().first() is some(usable) { learner.report_failure(usable) }
-
-    outage = List.filled_by(rng.between(1, 12), _ => numbered(suggest(edit learner).path))
-    if open.has(latest) {
-      for end in 4..=outage.size { expect outage[end - 4..end].has(latest) }
-    }
-
-    retries.extend(outage)
-  }
-
-  for end in 4 * open.size..=retries.size {
-    expect Set.of(retries[end - 4 * open.size..end]) == Set.of(open)
-  }
-}
-
-// Other steps may close, reopen, rest and come back meanwhile. The patience is enough for twenty
-// retries, and eight more for each path, with every other step's retry ahead of each.
-test "while a step keeps resting, no open path through it goes untried for good" (seed: u32) {
-  set_time_limit(120s)
-  var rng = random.new(seed)
-  graph = random_dag(edit rng)
-  size = graph.links.size
-  paths = open_paths(graph, List.filled(size, true))
-  sought = rng.choice(paths) else return
-  options = random_options(edit rng, batch_size: none)
-  var learner = shuffled_network(graph, edit rng).learner(options)
-  report_failures(edit learner, named(sought), options.strikes_to_rest)
-
-  // No total is reported for these steps, so they keep resting.
-  kept = rng.sample(sought, rng.between(1, sought.size))
-  others = paths.filter(path => not path.any(step => kept.has(step)))
-  unrest = [0.0, 0.05, 0.5][seed % 3]
-  patience = (20 + 8 * paths.size) * (options.longest_wait + 2 * size)
-  var waited = 0
-  while suggest(edit learner).path != named(sought) {
-    waited += 1
-    expect waited <= patience
-    if not rng.chance(unrest) { continue }
-
-    step = rng.below(size)
-    is_open = sought.has(step) or rng.chance(0.7)
-    if is_open { learner.reopen(["{step}"]) } else { learner.close(["{step}"]) }
-
-    other = named(rng.choice(others) else continue)
-    if rng.chance(0.7) { learner.report_failure(other) } else { learner.report(other, 0.0) }
-  }
 }
 
 fn expect_fit(learner: Learner, size: Size, every_path: [List<Size>], trips: [Trip]) {

@@ -1,4 +1,5 @@
 // The networks that tests share. Each knows the true delays of its steps, which a Learner doesn't.
+import random
 import routes { Learner, Options, Step }
 import ../core/dag { Dag }
 import ../core/samples { stages }
@@ -41,6 +42,11 @@ pub fn many_stages(count: Size) -> TestNetwork {
   staged_network(List<List<F64>>.filled(count, [1.0, 2.0, 3.0]))
 }
 
+// The path through `many_stages` that takes the choice `i + shift`, modulo 3, in each stage i.
+pub fn diagonal(stage_count: Size, shift: Int) -> List<Text> {
+  List.filled_by(stage_count, i => "{i}:{(i + shift) % 3}")
+}
+
 // The step "2:0" is the first choice in the third stage, and leads from "p2" to "p3".
 fn staged_network(delays: [List<F64>]) -> TestNetwork {
   var network = TestNetwork { start: "p0", finish: "p{delays.size}" }
@@ -60,6 +66,13 @@ pub fn numbered_network(graph: Dag, delays: List<F64> = [1.0]) -> TestNetwork {
     network.add("{step}", "p{link.from}", "p{link.to}", delays[step % delays.size])
   }
 
+  network
+}
+
+// The same, with its steps given in a random order.
+pub fn shuffled_network(graph: Dag, edit rng: random.Rng) -> TestNetwork {
+  var network = numbered_network(graph)
+  rng.shuffle(edit network.steps)
   network
 }
 

@@ -46,10 +46,21 @@ fn report(edit learner: Learner, trip: Trip) {
   }
 }
 
+// Has just this step rest, of all those on a path that takes it in place of `path[at]`.
+pub fn Sender.rest_beside(edit self, path: [Text], at: Size, step: Text) {
+  report_failures(edit @learner, path[..at] + [step] + path[at + 1..], 3)
+  @learner.report(path, @network.true_total(path))
+}
+
 pub fn suggest(edit learner: Learner) -> Suggestion {
   learner.next_path() else panic("some path is open")
 }
 
 pub fn report_failures(edit learner: Learner, path: [Text], count: Int) {
   for _ in 0..count { learner.report_failure(path) }
+}
+
+// Which of these suggestions are retries, counting from 1.
+pub fn retries_among(trips: [Suggestion]) -> List<Int> {
+  List.filled_by(trips.size, at => at + 1).filter(turn => trips[turn - 1].is_retry)
 }
