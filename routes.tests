@@ -1,3 +1,4 @@
+// Exploring, closing and what's learned, while no trip fails and no total is forgotten.
 import ./tests/networks { TestNetwork, readme_network }
 import ./tests/sender { Sender, suggest }
 

@@ -1,4 +1,4 @@
-// Batch sizes on README.md's network.
+// Which totals a batch size forgets, and what else that does and doesn't change.
 import routes { BadTotal, Learner, Options, PathError, Suggestion }
 import ./networks { readme_network }
 import ./sender { Sender, report_failures }
