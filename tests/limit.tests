@@ -16,14 +16,14 @@ fn expect_recovery(take learner: Learner, trip_count: Size, tolerance: F64) {
     and south.total.is_near(24.0, tolerance)
 }
 
-test "a clock's nanoseconds are refused as a total, and spoil nothing" {
+test "a clock's nanoseconds are refused as a total, and leave the estimates exact" {
   var learner = network.learner()
   expect learner.next_path() is some(first) and first.path == ["north", "old"]
   expect learner.report(["north", "old"], 1e18) fails BadTotal { .. }
   expect_recovery(learner, 10_000, 1e-6)
 }
 
-test "a total at the limit is accepted, and spoils nothing once its step is closed" {
+test "a total at the limit is accepted, and with its step closed the others are within 0.001" {
   var learner = network.learner()
   expect learner.next_path() is some(first) and first.path == ["north", "old"]
   learner.report(["north", "old"], each(1e12, -1e12))
