@@ -1,5 +1,6 @@
 // Exploring, closing and what's learned, while no trip fails and no total is forgotten.
-import ./tests/networks { TestNetwork, readme_network }
+import ./tests/learners { has_estimate }
+import ./tests/networks { TestNetwork, readme_network, three_stages }
 import ./tests/sender { Sender, suggest }
 
 // README.md's network, and a cache that skips both of its stages.
@@ -36,9 +37,7 @@ test "the best path can be one that no trip has taken" {
   expect learner.estimate(["south", "new"]) is none
 
   learner.report(["south", "old"], 34.0)
-  expect learner.estimate(["south", "new"]) is some(estimate)
-    and estimate.total.is_near(24.0, 1e-9)
-    and estimate.evidence.is_near(1.0 / 3.0, 1e-9)
+  expect has_estimate(learner, ["south", "new"], 24.0, 1.0 / 3.0)
 }
 
 test "trips that weren't suggested save exploring" {
@@ -219,6 +218,31 @@ test "a health check that keeps reopening an open step doesn't restart explorati
     learner.reopen(["cache"])
     expect suggest(edit learner).path == path
   }
+}
+
+test "each change to the usable steps restarts the turn through the exploring set" {
+  var steady = three_stages().learner(), changing = three_stages().learner()
+  expect Set.of(List.filled_by(20, _ => suggest(edit steady).path)).size == 7
+
+  for turn in 1..=20 {
+    if turn % 2 == 1 { changing.close(["2:2"]) } else { changing.reopen(["2:2"]) }
+    expect suggest(edit changing).path == ["0:0", "1:0", "2:0"]
+  }
+}
+
+test "a penalty still skews other paths once its step is closed" {
+  network = readme_network()
+  var learner = network.learner()
+  for gateway in ["north", "south"] {
+    for backend in ["old", "new"] {
+      learner.report([gateway, backend], network.true_total([gateway, backend]))
+    }
+  }
+
+  learner.report(["north", "old"], 1440.0)
+  learner.close(["old"])
+  expect has_estimate(learner, ["north", "new"], 230.0, 1.4)
+  expect has_estimate(learner, ["south", "new"], -176.0, 1.4)
 }
 
 test "steps are inseparable until a trip takes one without the other" {

@@ -53,6 +53,12 @@ test "a change at any point in a batch is followed within two, with or without r
   }
 }
 
+test "at half the size of the exploring set or less, every trip explores" {
+  (batch_size, exploring_count) = each((3, 1000), (4, 904))
+  var sender = Sender.new(three_stages(), Options { batch_size })
+  expect sender.run(1000).count(trip => trip.is_exploring) == exploring_count
+}
+
 // README.md's advice. `lag` is the most suggestions that are made while one trip is under way.
 fn advised_batch_size(set_size: Int, min_trips: Int, lag: Int) -> Int {
   20 * (set_size * min_trips + lag)

@@ -1,6 +1,6 @@
 // Retries while no path is usable, which have to find a path that works.
 import random
-import routes { Learner, TripCount }
+import routes { BadTotal, Learner, TripCount }
 import ../core/samples { open_paths, random_dag }
 import ./learners { no_revisits, random_options }
 import ./networks {
@@ -24,6 +24,19 @@ test "with every path resting, each suggestion is a retry, and failures teach no
 
   sender.learner.close(["old", "new"])
   expect sender.learner.next_path() is none
+}
+
+test "one retry in four takes the path of the latest total that wasn't refused" {
+  var learner = readme_network().learner()
+  learner.report(["south", "old"], 34.0)
+  expect learner.report(["north", "new"], 1e13) fails BadTotal { .. }
+  report_failures(edit learner, ["north", "old"], 3)
+  report_failures(edit learner, ["south", "new"], 3)
+
+  trips = List.filled_by(12, _ => suggest(edit learner))
+  expect trips.all(trip => trip.is_retry)
+  expect Set.of(trips.map(trip => trip.path)).size == 4
+  for turn in [1, 5, 9] { expect trips[turn - 1].path == ["south", "old"] }
 }
 
 test "the only path that works is back within four trips of an outage, unless it's closed" {

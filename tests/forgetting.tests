@@ -1,15 +1,10 @@
 // Which totals a batch size forgets, and what else that does and doesn't change.
-import routes { BadTotal, Learner, Options, PathError, Suggestion }
+import routes { BadTotal, Options, PathError, Suggestion }
+import ./learners { has_estimate }
 import ./networks { readme_network }
 import ./sender { Sender, report_failures }
 
 const network = readme_network()
-
-fn Learner.estimates(self, path: [Text], total: F64, evidence: F64) -> Bool {
-  @estimate(path) is some(estimate)
-    and estimate.total.is_near(total, 1e-9)
-    and estimate.evidence.is_near(evidence, 1e-9)
-}
 
 test "a path's estimate is the mean of its remembered totals" {
   (options, means, counts) = each(
@@ -22,7 +17,7 @@ test "a path's estimate is the mean of its remembered totals" {
   var learner = network.learner(options)
   for at, total in [10.0, 20.0, 30.0, 40.0, 50.0, 60.0] {
     learner.report(["north", "old"], total)
-    expect learner.estimates(["north", "old"], F64(means[at]), F64(counts[at]))
+    expect has_estimate(learner, ["north", "old"], F64(means[at]), F64(counts[at]))
   }
 }
 
@@ -33,12 +28,12 @@ test "batches are counted across paths, and what's left is shared among them" {
   learner.report(["north", "new"], 30.0)
   learner.report(["south", "new"], 31.0)
   learner.report(["south", "old"], 34.0)
-  expect learner.estimates(["north", "old"], 38.0, 1.4)
-  expect learner.estimates(["south", "new"], 29.0, 1.4)
+  expect has_estimate(learner, ["north", "old"], 38.0, 1.4)
+  expect has_estimate(learner, ["south", "new"], 29.0, 1.4)
 
   learner.report(["north", "new"], 30.0)
-  expect learner.estimates(["north", "old"], 33.0, 1.0 / 3.0)
-  expect learner.estimates(["south", "new"], 31.0, 1.0)
+  expect has_estimate(learner, ["north", "old"], 33.0, 1.0 / 3.0)
+  expect has_estimate(learner, ["south", "new"], 31.0, 1.0)
 }
 
 test "steps whose trips are forgotten have no cost, and are inseparable again" {
@@ -47,7 +42,7 @@ test "steps whose trips are forgotten have no cost, and are inseparable again" {
   learner.report(["north", "new"], 30.0)
   learner.report(["south", "old"], 34.0)
   learner.report(["south", "old"], 34.0)
-  expect learner.estimates(["south", "old"], 34.0, 2.0)
+  expect has_estimate(learner, ["south", "old"], 34.0, 2.0)
 
   costs = learner.step_costs()
   expect costs.map(each => each.step) == ["south", "old"]
@@ -61,11 +56,11 @@ test "failures and refused reports aren't counted, and forgetting ends no rest" 
   report_failures(edit learner, ["south", "new"], 3)
   expect learner.report(["north", "old"], 1e13) fails BadTotal { .. }
   expect learner.report(["north"], 10.0) fails PathError.unfinished("hub")
-  expect learner.estimates(["north", "old"], 20.0, 3.0)
+  expect has_estimate(learner, ["north", "old"], 20.0, 3.0)
 
   learner.close(["north"])
   learner.report(["north", "old"], 40.0)
-  expect learner.estimates(["north", "old"], 35.0, 2.0)
+  expect has_estimate(learner, ["north", "old"], 35.0, 2.0)
   expect learner.resting_steps() == ["south", "new"]
   expect learner.next_path() is some(next) and next.is_retry and next.path.has("south")
 }

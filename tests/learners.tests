@@ -1,4 +1,4 @@
-// Learners and options that the tests of failures start from.
+// Learners and options that tests start from, and a check of what one has learned.
 import random
 import routes { Learner, Options, TripCount }
 import ./networks { readme_network }
@@ -40,4 +40,11 @@ pub fn random_options(edit rng: random.Rng, batch_size: TripCount?) -> Options {
     longest_wait: rng.between(1, 9),
     batch_size,
   }
+}
+
+// Whether a path has this estimate, to within rounding.
+pub fn has_estimate(learner: Learner, path: [Text], total: F64, evidence: F64) -> Bool {
+  learner.estimate(path) is some(estimate)
+    and estimate.total.is_near(total, 1e-9)
+    and estimate.evidence.is_near(evidence, 1e-9)
 }

@@ -1,5 +1,6 @@
 // Totals at the limit and beyond it, on README.md's network.
 import routes { BadTotal, Learner }
+import ./learners { has_estimate }
 import ./networks { readme_network }
 import ./sender { Sender }
 
@@ -39,9 +40,7 @@ test "totals beyond the limit change no estimate" {
     expect learner.report(["south", "new"], total) fails BadTotal { .. }
   }
 
-  expect learner.estimate(["south", "new"]) is some(estimate)
-    and estimate.total.is_near(24.0, 1e-9)
-    and estimate.evidence.is_near(1.0 / 3.0, 1e-9)
+  expect has_estimate(learner, ["south", "new"], 24.0, 1.0 / 3.0)
 }
 
 test "a total beyond the limit tells no steps apart" {

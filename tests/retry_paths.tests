@@ -22,6 +22,21 @@ test "two steps that rest together are retried apart, and the good one comes bac
   expect sender.learner.resting_steps() == ["new"]
 }
 
+test "only free retries take two resting steps that could be retried apart" {
+  var sender = Sender { network: readme_network(), learner: taught() }
+  report_failures(edit sender.learner, ["south", "new"], 3)
+  trips = sender.run(3000, works: path => path == ["north", "old"])
+  retries = retries_among(trips)
+  expect retries.size == 36
+
+  tenths = ["south", "new"].map(step => retries.filter(turn => trips[turn - 1].path.has(step))[9])
+  expect tenths == [778, 780]
+  expect retries.filter(turn => trips[turn - 1].path == ["south", "new"])
+    == [1292, 1294, 1806, 1808, 2320, 2322]
+
+  expect trips.all(trip => trip.is_retry or trip.path == ["north", "old"])
+}
+
 test "one bad neighbor doesn't keep a good step out" {
   var sender = Sender.new(three_stages())
   _ = sender.run(100)

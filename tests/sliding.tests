@@ -2,6 +2,7 @@
 // trip is so like the last that a small error in the fit can be multiplied at every stage.
 import random
 import ../core/samples { turning_at }
+import ./learners { has_estimate }
 import ./networks { named, two_lanes }
 
 // The path with no turns, and then these turns at each place where they fit.
@@ -35,9 +36,7 @@ test "whatever pattern slides, each path's estimate is just what was reported" (
 
   for path in rng.sample(paths, 10) {
     for trip_count in 1..=2 {
-      expect learner.estimate(path) is some(estimate)
-        and estimate.total.is_near(network.true_total(path), 1e-9)
-        and estimate.evidence.is_near(F64(trip_count), 1e-9)
+      expect has_estimate(learner, path, network.true_total(path), F64(trip_count))
 
       learner.report(path, network.true_total(path))
     }

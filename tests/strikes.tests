@@ -1,14 +1,12 @@
 // Which failures put a step to rest, what that changes, and what ends a rest.
 import routes { BadTotal, Options, PathError, Suggestion }
-import ./learners { taught, with_new_resting }
+import ./learners { has_estimate, taught, with_new_resting }
 import ./networks { readme_network, three_stages }
 import ./sender { Sender, report_failures, suggest }
 
 test "a step rests at three strikes, and what was learned about it is kept" {
   learner = with_new_resting()
-  expect learner.estimate(["south", "new"]) is some(estimate)
-    and estimate.total.is_near(24.0, 1e-9)
-    and estimate.evidence.is_near(0.4, 1e-9)
+  expect has_estimate(learner, ["south", "new"], 24.0, 0.4)
 }
 
 test "a failure on what isn't a path is refused, and gives no strike" {
