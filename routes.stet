@@ -11,13 +11,14 @@ import ./core/dag { Dag }
 import ./core/explorer { Explorer }
 import ./core/memory { Memory, Trip }
 import ./core/network { Network }
+import ./core/options
 import ./core/rests { Rests }
 import ./core/spanner
 
 // These are described where they're defined, in core/.
 pub type Step = network.Step
-pub type Options = explorer.Options
-pub type TripCount = explorer.TripCount
+pub type Options = options.Options
+pub type TripCount = options.TripCount
 pub type NetworkError = network.NetworkError
 pub type PathError = network.PathError
 
@@ -49,6 +50,7 @@ pub data StepCost { step: Text, cost: F64, is_determined: Bool }
 
 pub type Learner {
   network: Network,
+  options: Options,
   is_open: List<Bool>,
   rests: Rests,
   is_usable: List<Bool>,
@@ -60,10 +62,11 @@ pub type Learner {
   claim every step, is_usable in @is_usable {
     is_usable == (@is_open[step] and not @rests.is_resting(step))
   }
-  claim @rests.strikes.size == @network.steps.size and @rests.options == @explorer.options
+  claim @rests.strikes.size == @network.steps.size
+  claim @rests.options == @options and @explorer.options == @options
   claim if @rests.latest is some(path) { @network.dag.leads_to_finish(@network.dag.start, path) }
   claim @memory.fit.costs.size == @network.steps.size
-  claim @memory.batch_size() == @explorer.options.batch_size
+  claim @memory.batch_size() == @options.batch_size
   claim @explorer.paths.size <= @network.steps.size
   claim every path in @explorer.paths { @network.dag.is_open_path(@is_usable, path) }
   claim spanner.covers(@network.dag, @is_usable, @explorer.paths)
@@ -82,7 +85,7 @@ pub type Learner {
     @rests.was_retry == old @rests.was_retry
       and @rests.turns_until_latest == old @rests.turns_until_latest
   }
-  claim every method { @explorer.options == old @explorer.options }
+  claim every method { @options == old @options }
   claim every pub method except [next_path] {
     @explorer.revisits == old @explorer.revisits
       and @explorer.trips_since_revisit == old @explorer.trips_since_revisit
@@ -114,7 +117,7 @@ pub fn Learner.new(start: Str, finish: Str, steps: [Step], options: Options = Op
   }
 
   claim if succeeds {
-    result.explorer.options == options
+    result.options == options
       and result.explorer.is_unsure_of_all()
       and result.explorer.revisits == 0
       and result.explorer.trips_since_revisit == 0
@@ -135,6 +138,7 @@ pub fn Learner.new(start: Str, finish: Str, steps: [Step], options: Options = Op
     is_usable: is_open,
     is_open,
     network: net,
+    options,
   }
 }
 
@@ -209,8 +213,8 @@ pub fn Learner.next_path(edit self) -> Suggestion? {
   // No trip is wasted on a path that's well known, except by a revisit. The caller allowed those,
   // and there are never two in a row.
   claim if result is some(next) and next.is_exploring and not next.is_retry {
-    @evidence_on(next.path) < F64(@explorer.options.min_trips)
-      or (@explorer.options.keeps_exploring
+    @evidence_on(next.path) < F64(@options.min_trips)
+      or (@options.keeps_exploring
         and old @explorer.trips_since_revisit > 0
         and @explorer.trips_since_revisit == 0)
   }
@@ -285,7 +289,7 @@ pub fn Learner.report(edit self, path: [Text], total: F64) fails PathError | Bad
   // Nothing is forgotten unless the caller asked, and never one of the latest n totals. Nor does a
   // total go on counting after 2n more.
   claim if succeeds {
-    match @explorer.options.batch_size {
+    match @options.batch_size {
       none => @memory.trips.size == old @memory.trips.size + 1
       some(n) => min(old @memory.trips.size + 1, n) <= @memory.trips.size < 2 * n
     }
@@ -573,7 +577,7 @@ pub spec fn Learner.strikes_on(self, name: Text) -> Int {
 }
 
 pub spec fn Learner.is_resting(self, name: Text) -> Bool {
-  @strikes_on(name) >= @explorer.options.strikes_to_rest
+  @strikes_on(name) >= @options.strikes_to_rest
 }
 
 pub spec fn Learner.is_due(self, name: Text) -> Bool {

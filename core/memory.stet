@@ -2,9 +2,9 @@
 //
 // Subtracting a trip from a fit would mean storing it, and would leave its rounding behind. So the
 // batch that's being filled is also learned by itself, and replaces the rest once it's full.
-import ./explorer { TripCount }
 import ./fit { Fit }
 import ./groups { Groups }
+import ./options { TripCount }
 
 pub data Trip { path: List<Size>, total: F64 }
 

@@ -1,7 +1,7 @@
 // Keeps count of the failures that each step has been in, and rests the steps that have too many.
 // Decides when to retry those, and on which path.
 import ./dag { Cost, Dag }
-import ./explorer { Options, TripCount }
+import ./options { Options, TripCount }
 import ./tour { Tour }
 
 // `since` is the count of suggestions when the rest began, or after its last retry. Each rest has
