@@ -9,6 +9,7 @@ pub module
 
 import ./core/dag { Dag }
 import ./core/explorer { Explorer }
+import ./core/fallback { Fallback }
 import ./core/memory { Memory, Trip }
 import ./core/network { Network }
 import ./core/options
@@ -53,6 +54,7 @@ pub type Learner {
   options: Options,
   is_open: List<Bool>,
   rests: Rests,
+  fallback: Fallback,
   is_usable: List<Bool>,
   explorer: Explorer,
   memory: Memory,
@@ -64,7 +66,7 @@ pub type Learner {
   }
   claim @rests.strikes.size == @network.steps.size
   claim @rests.options == @options and @explorer.options == @options
-  claim if @rests.latest is some(path) { @network.dag.leads_to_finish(@network.dag.start, path) }
+  claim if @fallback.latest is some(path) { @network.dag.leads_to_finish(@network.dag.start, path) }
   claim @memory.fit.costs.size == @network.steps.size
   claim @memory.batch_size() == @options.batch_size
   claim @explorer.paths.size <= @network.steps.size
@@ -76,14 +78,15 @@ pub type Learner {
   claim every method { identical(@network, old @network) }
   claim every pub method except [close, reopen] { @is_open == old @is_open }
   claim every pub method except [report] {
-    identical(@memory, old @memory) and @rests.latest == old @rests.latest
+    identical(@memory, old @memory) and @fallback.latest == old @fallback.latest
   }
   claim every pub method except [next_path, report, report_failure] {
     identical(@rests, old @rests)
   }
+  claim every pub method except [next_path, report] { identical(@fallback, old @fallback) }
   claim every pub method except [next_path] {
     @rests.was_retry == old @rests.was_retry
-      and @rests.turns_until_latest == old @rests.turns_until_latest
+      and @fallback.turns_until_latest == old @fallback.turns_until_latest
   }
   claim every method { @options == old @options }
   claim every pub method except [next_path] {
@@ -133,6 +136,7 @@ pub fn Learner.new(start: Str, finish: Str, steps: [Step], options: Options = Op
   paths = spanner.spanning_paths(net.dag, is_open)
   Learner {
     rests: Rests.new(options, is_open.size),
+    fallback: Fallback.new(),
     explorer: Explorer.new(options, paths),
     memory: Memory.new(is_open.size, options.batch_size),
     is_usable: is_open,
@@ -176,7 +180,7 @@ pub fn Learner.next_path(edit self) -> Suggestion? {
   // While no path is usable, each retry that passes over the latest total's open path counts down
   // from at most 3, and only taking that path puts the count up again.
   claim (result is some(next) and @is_latest(next.path))
-    or @rests.turns_until_latest <= old @rests.turns_until_latest - Int(@should_fall_back())
+    or @fallback.turns_until_latest <= old @fallback.turns_until_latest - Int(@should_fall_back())
 
   claim @rests.strikes == old @rests.strikes
   claim every other: List<Text> {
@@ -240,7 +244,8 @@ pub fn Learner.next_path(edit self) -> Suggestion? {
 
 // Returns the next suggestion's path, if that has to be a retry.
 fn Learner.next_retry(edit self) -> List<Text>? {
-  claim identical(self, Learner { ..old self, rests: @rests })
+  claim identical(self, Learner { ..old self, rests: @rests, fallback: @fallback })
+  claim @fallback.latest == old @fallback.latest
   claim @rests.strikes == old @rests.strikes
   claim if result is some(path) { @is_open_path(path) and not @is_usable_path(path) }
   claim @rests.was_retry
@@ -261,11 +266,16 @@ fn Learner.next_retry(edit self) -> List<Text>? {
   }
 
   claim (result is some(path) and @is_latest(path))
-    or @rests.turns_until_latest <= old @rests.turns_until_latest - Int(@should_fall_back())
+    or @fallback.turns_until_latest <= old @fallback.turns_until_latest - Int(@should_fall_back())
 
   proof open_paths_agree(self)
 
-  path = try @rests.next(@network.dag, @is_open, is_blocked: @explorer.paths.is_empty())
+  if not @explorer.paths.is_empty() {
+    return @names_of_open(try @rests.next(@network.dag, @is_open))
+  }
+
+  path = try @fallback.next(@network.dag, @is_open)
+  @rests.count_suggestion(is_retry: true)
   @names_of_open(path)
 }
 
@@ -334,6 +344,7 @@ pub fn Learner.report(edit self, path: [Text], total: F64) fails PathError | Bad
 
   if not total.abs() <= max_total { fail BadTotal { total } }
   if @memory.add(steps, total) { @explorer.doubt_all() }
+  @fallback.set_latest(steps)
   if @rests.clear(steps) {
     replan(@network.dag, @rests.usable(@is_open), edit @is_usable, edit @explorer)
   }
@@ -511,7 +522,7 @@ fn Learner.set_open(edit self, names: [Text], is_open: Bool) fails PathError {
     }
   }
 
-  claim identical(@rests, old @rests)
+  claim identical(@rests, old @rests) and identical(@fallback, old @fallback)
   claim if @is_open == old @is_open { identical(self, old self) }
   claim if @is_usable == old @is_usable {
     identical(@explorer, old @explorer)
@@ -590,12 +601,12 @@ pub spec fn Learner.is_usable_path(self, path: [Text]) -> Bool {
 
 // Whether the latest total that was accepted is for this path.
 pub spec fn Learner.is_latest(self, path: [Text]) -> Bool {
-  @rests.latest == some(@network.numbered(path))
+  @fallback.latest == some(@network.numbered(path))
 }
 
 // Whether no path is usable, which leaves the exploring set empty, and the latest total's is open.
 pub spec fn Learner.should_fall_back(self) -> Bool {
-  @explorer.paths.is_empty() and @rests.can_fall_back(@is_open)
+  @explorer.paths.is_empty() and @fallback.is_latest_open(@is_open)
 }
 
 pub spec fn Learner.estimated_total(self, path: [Text]) -> F64 {

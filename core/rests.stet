@@ -1,5 +1,5 @@
 // Keeps count of the failures that each step has been in, and rests the steps that have too many.
-// Decides when to retry those, and on which path.
+// While some path is usable, decides when to retry those, and on which path.
 import ./dag { Cost, Dag }
 import ./options { Options, TripCount }
 import ./tour { Tour }
@@ -22,34 +22,22 @@ const first_free_retry = 10
 
 fn Rest.due_at(self) -> Int { @since + @wait }
 
-// While no path is usable, retries are for no one step. They take `latest`, the path of the latest
-// total, and then `tour` has this many turns before they take it again.
-const tour_turns = 3
-
 pub type Rests {
   pub readonly options: Options,
   pub readonly strikes: List<Size>,
   by_step: Map<Size, Rest> = Map(),
   pub readonly suggestions: Size = 0,
   pub readonly was_retry: Bool = false,
-  pub readonly latest: List<Size>? = none,
-  pub readonly turns_until_latest: Size = 0,
-  tour: Tour = Tour.new(0),
 }
   claim every step: Size {
     @by_step.has(step) == (step < @strikes.size and @strikes[step] >= @options.strikes_to_rest)
   }
-  // The limit is written out, so that a change to `tour_turns` can't change the rule with it.
-  claim @turns_until_latest <= 3
   claim every method {
     @options == old @options and @strikes.size == old @strikes.size
   }
-  claim every pub method except [clear] { @latest == old @latest }
-  claim every pub method except [next] { @turns_until_latest == old @turns_until_latest }
 
 pub fn Rests.new(options: Options, step_count: Size) -> Rests {
   claim result.options == options and result.strikes == List.filled(step_count, 0)
-  claim result.latest is none
 
   Rests { options, strikes: List.filled(step_count, 0) }
 }
@@ -97,8 +85,7 @@ pub fn Rests.strike(edit self, path: [Size]) -> Bool {
   @has_resting(path)
 }
 
-// Clears the strikes and ends the rests of a trip's steps, and keeps its path to fall back on.
-// Returns whether any rest ended.
+// Clears the strikes and ends the rests of a trip's steps. Returns whether any rest ended.
 pub fn Rests.clear(edit self, path: [Size]) -> Bool {
   claim every step in 0..@strikes.size {
     @strikes[step] == if path.has(step) { 0 } else { (old @strikes)[step] }
@@ -106,9 +93,7 @@ pub fn Rests.clear(edit self, path: [Size]) -> Bool {
 
   claim result == any step in path { (old self).is_resting(step) }
   claim every step: Size { path.has(step) or @has_same_wait(old self, step) }
-  claim @latest is some(kept) and kept == path
 
-  @latest = path
   had_resting = @has_resting(path)
   for step in path {
     @strikes[step] = 0
@@ -120,54 +105,41 @@ pub fn Rests.clear(edit self, path: [Size]) -> Bool {
 
 fn Rests.has_resting(self, path: [Size]) -> Bool { path.any(step => @is_resting(step)) }
 
-// Counts one suggestion, if there's an open path, and returns its path if it has to be a retry.
-// `is_blocked` says that there's no usable path.
-pub fn Rests.next(edit self, graph: Dag, is_open: [Bool], is_blocked: Bool) -> List<Size>? {
+// Counts one suggestion, and returns its path if it has to be a step's retry.
+pub fn Rests.next(edit self, graph: Dag, is_open: [Bool]) -> List<Size>? {
   require is_open.size == graph.links.size, @strikes.size == graph.links.size
-  proved require if @latest is some(path) { graph.leads_to_finish(graph.start, path) }
 
   claim @strikes == old @strikes
-  claim if result is some(path) { graph.is_open_path(is_open, path) }
-  claim @was_retry == (result is not none or (is_blocked and old @was_retry))
-  claim if result is some(path) and not is_blocked {
-    not old @was_retry and any step in path { (old self).is_due(step) }
+  claim @was_retry == (result is not none)
+  claim if result is some(path) {
+    graph.is_open_path(is_open, path)
+      and not old @was_retry
+      and any step in path { (old self).is_due(step) }
   }
 
   claim every other: List<Size> {
     if graph.is_open_path(is_open, other)
-        and (is_blocked or (not old @was_retry and any step in other { (old self).is_due(step) })) {
+        and not old @was_retry
+        and any step in other { (old self).is_due(step) } {
       result is not none
     }
   }
 
-  claim (result is not none and result == @latest)
-    or @turns_until_latest <= old @turns_until_latest - Int(is_blocked and @can_fall_back(is_open))
-
   var retry: List<Size>? = none
-  if is_blocked {
-    retry = try @blocked_retry(graph, is_open)
-  } else if not @was_retry and @longest_due(graph, is_open) is some(step) {
+  if not @was_retry and @longest_due(graph, is_open) is some(step) {
     retry = @retry_for(graph, is_open, step)
   }
 
-  @suggestions += 1
-  @was_retry = retry is not none
+  @count_suggestion(is_retry: retry is not none)
   retry
 }
 
-// The path that worked last is the likeliest to work again, and the tour alone could take as many
-// turns to reach it as there are paths.
-fn Rests.blocked_retry(edit self, graph: Dag, is_open: [Bool]) -> List<Size>? {
-  require is_open.size == graph.links.size
+// Every suggestion counts toward the waits, even a retry that's for no step.
+pub fn Rests.count_suggestion(edit self, is_retry: Bool) {
+  claim @strikes == old @strikes and @was_retry == is_retry
 
-  if @turns_until_latest == 0 and @latest is some(path) and path.all(step => is_open[step]) {
-    @turns_until_latest = tour_turns
-    return path
-  }
-
-  path = try @tour.next(graph, is_open)
-  if @turns_until_latest > 0 { @turns_until_latest -= 1 }
-  path
+  @suggestions += 1
+  @was_retry = is_retry
 }
 
 // The step that's been due longest, of those that an open path takes.
@@ -220,11 +192,6 @@ fn Rests.retry_for(edit self, graph: Dag, is_open: [Bool], step: Size) -> List<S
 // Whether a step is resting, and has waited out its wait. It's only for claims.
 pub spec fn Rests.is_due(self, step: Size) -> Bool {
   @by_step.get(step) is some(rest) and @suggestions - rest.since >= rest.wait
-}
-
-// Whether there's been a total, and the latest one's path is open. It's only for claims.
-pub spec fn Rests.can_fall_back(self, is_open: [Bool]) -> Bool {
-  @latest is some(path) and every step in path { step < is_open.size and is_open[step] }
 }
 
 // Whether a step's rest, or lack of one, is just as it was before. It's only for claims.
