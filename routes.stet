@@ -15,6 +15,7 @@ import ./core/network { Network }
 import ./core/options
 import ./core/rests { Rests }
 import ./core/spanner
+import ./core/strikes { Strikes }
 
 // These are described where they're defined, in core/.
 pub type Step = network.Step
@@ -53,6 +54,7 @@ pub type Learner {
   network: Network,
   options: Options,
   is_open: List<Bool>,
+  strikes: Strikes,
   rests: Rests,
   fallback: Fallback,
   is_usable: List<Bool>,
@@ -62,10 +64,12 @@ pub type Learner {
   claim @is_open.size == @network.steps.size
   claim @is_usable.size == @is_open.size
   claim every step, is_usable in @is_usable {
-    is_usable == (@is_open[step] and not @rests.is_resting(step))
+    is_usable == (@is_open[step] and not @strikes.is_resting(step))
   }
-  claim @rests.strikes.size == @network.steps.size
-  claim @rests.options == @options and @explorer.options == @options
+  claim @strikes.counts.size == @network.steps.size
+  claim every step: Size { @rests.has(step) == @strikes.is_resting(step) }
+  claim @strikes.limit == @options.strikes_to_rest and @rests.longest_wait == @options.longest_wait
+  claim @explorer.options == @options
   claim if @fallback.latest is some(path) { @network.dag.leads_to_finish(@network.dag.start, path) }
   claim @memory.fit.costs.size == @network.steps.size
   claim @memory.batch_size() == @options.batch_size
@@ -80,6 +84,7 @@ pub type Learner {
   claim every pub method except [report] {
     identical(@memory, old @memory) and @fallback.latest == old @fallback.latest
   }
+  claim every pub method except [report, report_failure] { @strikes.counts == old @strikes.counts }
   claim every pub method except [next_path, report, report_failure] {
     identical(@rests, old @rests)
   }
@@ -135,7 +140,8 @@ pub fn Learner.new(start: Str, finish: Str, steps: [Step], options: Options = Op
   is_open = List.filled(net.steps.size, true)
   paths = spanner.spanning_paths(net.dag, is_open)
   Learner {
-    rests: Rests.new(options, is_open.size),
+    strikes: Strikes.new(is_open.size, options.strikes_to_rest),
+    rests: Rests.new(options.longest_wait),
     fallback: Fallback.new(),
     explorer: Explorer.new(options, paths),
     memory: Memory.new(is_open.size, options.batch_size),
@@ -182,7 +188,6 @@ pub fn Learner.next_path(edit self) -> Suggestion? {
   claim (result is some(next) and @is_latest(next.path))
     or @fallback.turns_until_latest <= old @fallback.turns_until_latest - Int(@should_fall_back())
 
-  claim @rests.strikes == old @rests.strikes
   claim every other: List<Text> {
     if @is_usable_path(other) {
       result is some(next)
@@ -246,7 +251,6 @@ pub fn Learner.next_path(edit self) -> Suggestion? {
 fn Learner.next_retry(edit self) -> List<Text>? {
   claim identical(self, Learner { ..old self, rests: @rests, fallback: @fallback })
   claim @fallback.latest == old @fallback.latest
-  claim @rests.strikes == old @rests.strikes
   claim if result is some(path) { @is_open_path(path) and not @is_usable_path(path) }
   claim @rests.was_retry
     == (result is not none or (@explorer.paths.is_empty() and old @rests.was_retry))
@@ -345,8 +349,9 @@ pub fn Learner.report(edit self, path: [Text], total: F64) fails PathError | Bad
   if not total.abs() <= max_total { fail BadTotal { total } }
   if @memory.add(steps, total) { @explorer.doubt_all() }
   @fallback.set_latest(steps)
-  if @rests.clear(steps) {
-    replan(@network.dag, @rests.usable(@is_open), edit @is_usable, edit @explorer)
+  if @strikes.clear(steps) {
+    @rests.end(steps)
+    replan(@network.dag, @strikes.usable(@is_open), edit @is_usable, edit @explorer)
   }
 }
 
@@ -368,8 +373,10 @@ pub fn Learner.report_failure(edit self, path: [Text]) fails PathError {
   proof network.names_and_numbers_agree(@network, path)
   proof dag.steps_go_forward(@network.dag, @network.dag.start, steps)
 
-  if @rests.strike(steps) {
-    replan(@network.dag, @rests.usable(@is_open), edit @is_usable, edit @explorer)
+  put_to_rest = @strikes.add(steps)
+  if not put_to_rest.is_empty() {
+    @rests.begin(put_to_rest)
+    replan(@network.dag, @strikes.usable(@is_open), edit @is_usable, edit @explorer)
   }
 }
 
@@ -522,7 +529,13 @@ fn Learner.set_open(edit self, names: [Text], is_open: Bool) fails PathError {
     }
   }
 
-  claim identical(@rests, old @rests) and identical(@fallback, old @fallback)
+  claim identical(self, Learner {
+    ..old self,
+    is_open: @is_open,
+    is_usable: @is_usable,
+    explorer: @explorer,
+  })
+
   claim if @is_open == old @is_open { identical(self, old self) }
   claim if @is_usable == old @is_usable {
     identical(@explorer, old @explorer)
@@ -543,7 +556,7 @@ fn Learner.set_open(edit self, names: [Text], is_open: Bool) fails PathError {
     @is_open[step] = is_open
   }
 
-  replan(@network.dag, @rests.usable(@is_open), edit @is_usable, edit @explorer)
+  replan(@network.dag, @strikes.usable(@is_open), edit @is_usable, edit @explorer)
 }
 
 // Picks a new exploring set, unless the usable steps are the same, as when a resting one is closed.
@@ -584,7 +597,7 @@ pub spec fn Learner.is_open_path(self, path: [Text]) -> Bool {
 }
 
 pub spec fn Learner.strikes_on(self, name: Text) -> Int {
-  if @network.has_step(name) { @rests.strikes[@network.number(name)] } else { 0 }
+  if @network.has_step(name) { @strikes.counts[@network.number(name)] } else { 0 }
 }
 
 pub spec fn Learner.is_resting(self, name: Text) -> Bool {

@@ -1,7 +1,6 @@
-// Keeps count of the failures that each step has been in, and rests the steps that have too many.
-// While some path is usable, decides when to retry those, and on which path.
+// Decides when to retry each resting step, and on which path, while some path is usable.
 import ./dag { Cost, Dag }
-import ./options { Options, TripCount }
+import ./options { TripCount }
 import ./tour { Tour }
 
 // `since` is the count of suggestions when the rest began, or after its last retry. Each rest has
@@ -23,93 +22,49 @@ const first_free_retry = 10
 fn Rest.due_at(self) -> Int { @since + @wait }
 
 pub type Rests {
-  pub readonly options: Options,
-  pub readonly strikes: List<Size>,
+  pub readonly longest_wait: TripCount,
   by_step: Map<Size, Rest> = Map(),
-  pub readonly suggestions: Size = 0,
+  suggestions: Size = 0,
   pub readonly was_retry: Bool = false,
 }
-  claim every step: Size {
-    @by_step.has(step) == (step < @strikes.size and @strikes[step] >= @options.strikes_to_rest)
-  }
-  claim every method {
-    @options == old @options and @strikes.size == old @strikes.size
+  claim every method { @longest_wait == old @longest_wait }
+  claim every method except [begin, end] {
+    every step: Size { @has(step) == (old self).has(step) }
   }
 
-pub fn Rests.new(options: Options, step_count: Size) -> Rests {
-  claim result.options == options and result.strikes == List.filled(step_count, 0)
+pub fn Rests.new(longest_wait: TripCount) -> Rests {
+  claim result.longest_wait == longest_wait
+  claim every step: Size { not result.has(step) }
 
-  Rests { options, strikes: List.filled(step_count, 0) }
+  Rests { longest_wait }
 }
 
-pub fn Rests.is_resting(self, step: Size) -> Bool {
-  claim result == (step < @strikes.size and @strikes[step] >= @options.strikes_to_rest)
-
-  @by_step.has(step)
-}
+pub fn Rests.has(self, step: Size) -> Bool { @by_step.has(step) }
 
 pub fn Rests.list(self) -> List<Size> {
-  claim every step: Size { result.has(step) == @is_resting(step) }
+  claim every step: Size { result.has(step) == @has(step) }
 
   @by_step.keys().sorted()
 }
 
-// Says of each step whether it's open and isn't resting.
-pub fn Rests.usable(self, is_open: [Bool]) -> List<Bool> {
-  List.filled_by(is_open.size, step => is_open[step] and not @is_resting(step))
+pub fn Rests.begin(edit self, steps: [Size]) {
+  claim every step: Size { @has(step) == ((old self).has(step) or steps.has(step)) }
+
+  for step in steps { @by_step[step] = Rest.new(@suggestions) }
 }
 
-// Gives each step of a failed trip a strike, unless one that's resting explains the failure.
-// Returns whether any rest began.
-pub fn Rests.strike(edit self, path: [Size]) -> Bool {
-  proved require every j in 0..path.size { path[j] < @strikes.size and not path[..j].has(path[j]) }
+// Ends the rests of those steps that have one.
+pub fn Rests.end(edit self, steps: [Size]) {
+  claim every step: Size { @has(step) == ((old self).has(step) and not steps.has(step)) }
+  claim every step: Size { steps.has(step) or @has_same_wait(old self, step) }
 
-  spec is_explained = any step in path { (old self).is_resting(step) }
-  claim every step in 0..@strikes.size {
-    @strikes[step] == (old @strikes)[step] + Int(path.has(step) and not is_explained)
-  }
-
-  claim result == any step in path { @is_resting(step) and not (old self).is_resting(step) }
-
-  if @has_resting(path) { return false }
-
-  for at, step in path {
-    invariant every other in 0..@strikes.size {
-      @strikes[other] == (old @strikes)[other] + Int(path[..at].has(other))
-    }
-
-    @strikes[step] += 1
-    if @strikes[step] >= @options.strikes_to_rest { @by_step[step] = Rest.new(@suggestions) }
-  }
-
-  @has_resting(path)
+  for step in steps { @by_step.swap_remove(step) }
 }
-
-// Clears the strikes and ends the rests of a trip's steps. Returns whether any rest ended.
-pub fn Rests.clear(edit self, path: [Size]) -> Bool {
-  claim every step in 0..@strikes.size {
-    @strikes[step] == if path.has(step) { 0 } else { (old @strikes)[step] }
-  }
-
-  claim result == any step in path { (old self).is_resting(step) }
-  claim every step: Size { path.has(step) or @has_same_wait(old self, step) }
-
-  had_resting = @has_resting(path)
-  for step in path {
-    @strikes[step] = 0
-    @by_step.swap_remove(step)
-  }
-
-  had_resting
-}
-
-fn Rests.has_resting(self, path: [Size]) -> Bool { path.any(step => @is_resting(step)) }
 
 // Counts one suggestion, and returns its path if it has to be a step's retry.
 pub fn Rests.next(edit self, graph: Dag, is_open: [Bool]) -> List<Size>? {
-  require is_open.size == graph.links.size, @strikes.size == graph.links.size
+  require is_open.size == graph.links.size
 
-  claim @strikes == old @strikes
   claim @was_retry == (result is not none)
   claim if result is some(path) {
     graph.is_open_path(is_open, path)
@@ -136,7 +91,7 @@ pub fn Rests.next(edit self, graph: Dag, is_open: [Bool]) -> List<Size>? {
 
 // Every suggestion counts toward the waits, even a retry that's for no step.
 pub fn Rests.count_suggestion(edit self, is_retry: Bool) {
-  claim @strikes == old @strikes and @was_retry == is_retry
+  claim @was_retry == is_retry
 
   @suggestions += 1
   @was_retry = is_retry
@@ -144,7 +99,7 @@ pub fn Rests.count_suggestion(edit self, is_retry: Bool) {
 
 // The step that's been due longest, of those that an open path takes.
 fn Rests.longest_due(self, graph: Dag, is_open: [Bool]) -> Size? {
-  require is_open.size == graph.links.size, @strikes.size == graph.links.size
+  require is_open.size == graph.links.size
 
   claim if result is some(step) {
     @is_due(step) and graph.start <= graph.links[step].from < graph.finish
@@ -170,15 +125,14 @@ fn Rests.retry_for(edit self, graph: Dag, is_open: [Bool], step: Size) -> List<S
   require is_open.size == graph.links.size, step < graph.links.size
   proved require graph.start <= graph.links[step].from < graph.finish
 
-  claim @strikes == old @strikes
   claim graph.is_open_path(is_open, result) and result.has(step)
 
   through = graph.only_through(is_open, step)
-  costs = List<Cost>.filled_by(through.size, other => if @is_resting(other) { 1.0 } else { 0.0 })
+  costs = List<Cost>.filled_by(through.size, other => if @has(other) { 1.0 } else { 0.0 })
 
   edit rest = @by_step[step]
   rest.since = @suggestions + 1
-  rest.wait = min(2 * rest.wait, @options.longest_wait)
+  rest.wait = min(2 * rest.wait, @longest_wait)
   rest.retries += 1
   path = if rest.retries >= first_free_retry and rest.retries % 2 == 0 {
     rest.free_tour.next(graph, through)
