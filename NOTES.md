@@ -12,7 +12,7 @@ A path is *open* if it has no closed step, and *usable* if it has no resting ste
 7. With no batch size, nothing is forgotten. With a size of n, accepted totals are counted off in batches of n, and the one that fills a batch forgets the batch before it. So my latest n totals always count.
 8. A failure is accepted just when its path is a path, and a total just when it's also a number within ±1e12. A call that's refused changes nothing.
 9. Only I close and reopen steps. Neither that nor forgetting changes any strikes, rests or waits.
-10. A step's first retry, and at least every second one after that, takes as few other resting steps as it can. Yet while the step keeps resting, no open path through it goes untried for good, whatever else rests.
+10. A step's first retry, and at least every second one after that, is *careful*: it takes as few other resting steps as it can. Yet while the step keeps resting, no open path through it goes untried for good, whatever else rests.
 11. While I report every trip and some open path keeps working, I'm never left on failing paths for good. While no path is usable, at least one retry in every four takes the path of my latest accepted total, if that's open, and with n open paths, any 4n of these retries take them all.
 12. The same calls always get the same answers.
 13. Memory and the time for a trip don't grow with the number of trips, or with the batch size.
@@ -33,7 +33,7 @@ A path is *open* if it has no closed step, and *usable* if it has no resting ste
 - Reports count in the order that they arrive, so a late total ends a rest that began after its trip did. A trip that's never reported teaches nothing, and gives no strike.
 - A wait is counted in suggestions, retries included, since the rest began or since the step's last retry. A `next_path` that returns none isn't a suggestion.
 - A retry counts as just one step's, even if it takes other resting steps. One that's made because no path is usable counts as no step's.
-- Only a step's 10th, 12th, 14th and later even retries may take more resting steps than they have to. With the default waits, the first of them comes about 780 suggestions into its rest.
+- Only a step's 10th, 12th, 14th and later even retries are *free*, and may take any open path through it. With the default waits, the first of them comes about 780 suggestions into its rest.
 - The count of one retry in four carries on from one outage to the next, so an outage's first retry needn't take the latest total's path.
 
 **What's learned**

@@ -119,7 +119,7 @@ A failure changes nothing that was learned from totals. It gives each of its ste
 Only a retry takes a resting step. It's marked with both `is_exploring` and `is_retry`, and you report it like any other trip.
 - A resting step is due for a retry after a wait of 1 suggestion. Each retry for it doubles the wait, up to 256, whether or not you report that trip.
 - The step that's been due longest goes first, but never straight after another retry. One whose every path has a closed step is passed over, and stays due.
-- A step's first retry, and at least every second one after that, takes as few other resting steps as it can. So a repaired step may need two waits to come back when others rest too.
+- A step's first retry, and at least every second one after that, is *careful*: it takes as few other resting steps as it can. A *free* retry may take any open path through its step. So a repaired step may need two waits to come back when others rest too.
 - A step's retries vary their other steps. While it keeps resting, they sooner or later take every open path through it, whatever else rests. That can be a very long time if there are many.
 - If no open path is usable, every suggestion is a retry, and doubles no wait. At least one in every four of these takes the path of your latest accepted total, if that's open. With n open paths, any 4n of them take them all.
 - Retries go on when revisits are off, and don't affect the count toward revisits.

@@ -1,26 +1,38 @@
 // Decides when to retry each resting step, and on which path, while some path is usable.
+//
+// A careful retry takes as few other resting steps as it can, so it's less likely to fail by the
+// fault of one that's already known to be down. But some steps only work together, so a free retry
+// may take any open path through its step.
 import ./dag { Cost, Dag }
 import ./options { TripCount }
 import ./tour { Tour }
 
-// `since` is the count of suggestions when the rest began, or after its last retry. Each rest has
-// its own tours, or steps whose retries alternate could each get the same neighbors every time.
-// `tour` is of the paths with the fewest resting steps, and `free_tour` is of them all. Sharing one
-// would let it skip a path for good.
-type Rest { since: Size, wait: TripCount = 1, retries: Size = 0, tour: Tour, free_tour: Tour }
+// Each rest has its own tours, or steps whose retries alternate could each get the same neighbors
+// every time. If its careful and free retries shared one, that could skip a path for good.
+type Rest {
+  // The count of suggestions when the rest began, or after its last retry.
+  since: Size,
+  wait: TripCount = 1,
+  retries: Size = 0,
+  careful_tour: Tour,
+  free_tour: Tour,
+}
 
 // The two seeds differ, so that one tour doesn't repeat the other.
 fn Rest.new(since: Size) -> Rest {
-  Rest { since, tour: Tour.new(since), free_tour: Tour.new(-1 - since) }
+  Rest { since, careful_tour: Tour.new(since), free_tour: Tour.new(-1 - since) }
 }
+
+fn Rest.due_at(self) -> Int { @since + @wait }
 
 // Every second retry is free, from this one on. If steps only work together, a free retry ends
 // their rests, and then their other paths fail until they rest again, with waits of 1. That costs
 // dozens of failures, so it's put off until the default waits have reached their longest.
 const first_free_retry = 10
 
-fn Rest.due_at(self) -> Int { @since + @wait }
+fn is_free(retry: Size) -> Bool { retry >= first_free_retry and retry % 2 == 0 }
 
+// `by_step` has each resting step. `was_retry` is about the latest of the `suggestions` so far.
 pub type Rests {
   pub readonly longest_wait: TripCount,
   by_step: Map<Size, Rest> = Map(),
@@ -118,9 +130,7 @@ fn Rests.longest_due(self, graph: Dag, is_open: [Bool]) -> Size? {
   due.filter(step => is_on_path[step]).min_by(step => @by_step[step].due_at())
 }
 
-// Picks a path through a resting step, and starts its next wait. The fewer other resting steps it
-// takes, the less likely it is to fail by the fault of one that's already known to be down. But
-// some steps only work together, so a free retry may take any.
+// Picks a path through a resting step, and starts its next wait.
 fn Rests.retry_for(edit self, graph: Dag, is_open: [Bool], step: Size) -> List<Size> {
   require is_open.size == graph.links.size, step < graph.links.size
   proved require graph.start <= graph.links[step].from < graph.finish
@@ -134,10 +144,10 @@ fn Rests.retry_for(edit self, graph: Dag, is_open: [Bool], step: Size) -> List<S
   rest.since = @suggestions + 1
   rest.wait = min(2 * rest.wait, @longest_wait)
   rest.retries += 1
-  path = if rest.retries >= first_free_retry and rest.retries % 2 == 0 {
+  path = if is_free(rest.retries) {
     rest.free_tour.next(graph, through)
   } else {
-    rest.tour.next(graph, graph.only_cheapest(through, costs))
+    rest.careful_tour.next(graph, graph.only_cheapest(through, costs))
   }
 
   path else panic("an open path takes the step")

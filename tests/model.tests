@@ -227,9 +227,9 @@ fn Schedule.take_turn(edit self, learner: Learner) -> List<List<Text>> {
   [due]
 }
 
-// A step's wait, how many suggestions it has waited, and whether its last retry took as few resting
-// steps as it could. They only matter while it rests.
-data Timer { wait: Int = 1, waited: Int = 0, took_fewest: Bool = false }
+// A step's wait, how many suggestions it has waited, and whether its last retry was careful. They
+// only matter while it rests.
+data Timer { wait: Int = 1, waited: Int = 0, was_careful: Bool = false }
 
 // Strikes, rests and retries, as README.md gives them. After a tie, a retry's path may not show
 // which step it was for, so `guesses` has each list of timers that fits what's been seen.
@@ -289,12 +289,18 @@ fn Blame.expect_fits(edit self, next: Suggestion, open: [List<Size>]) {
       if not next.is_retry or not path.has(step) { continue }
       if timers[step].waited - timers[step].wait != longest { continue }
 
+      // A careful retry takes as few resting steps as it can. A free one has to follow one of
+      // those.
       through = open.filter(other => other.has(step))
-      took_fewest = through.all(other => @resting_among(path).size <= @resting_among(other).size)
-      if not (took_fewest or timers[step].took_fewest) { continue }
+      is_careful = through.all(other => @resting_among(path).size <= @resting_among(other).size)
+      if not (is_careful or timers[step].was_careful) { continue }
 
       var retried = copy later
-      retried[step] = Timer { wait: min(2 * timers[step].wait, @options.longest_wait), took_fewest }
+      retried[step] = Timer {
+        wait: min(2 * timers[step].wait, @options.longest_wait),
+        was_careful: is_careful,
+      }
+
       guesses.add(retried)
     }
   }
