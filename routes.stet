@@ -74,7 +74,7 @@ pub type Learner {
   claim @memory.fit.costs.size == @network.steps.size
   claim @memory.batch_size() == @options.batch_size
   claim @explorer.paths.size <= @network.steps.size
-  claim every path in @explorer.paths { @network.dag.is_open_path(@is_usable, path) }
+  claim every path in @explorer.paths { @network.dag.is_allowed_path(@is_usable, path) }
   claim spanner.covers(@network.dag, @is_usable, @explorer.paths)
   claim every at, path in @explorer.paths {
     @explorer.is_unsure_of(at) or every step in path { @memory.fit.has_seen(step) }
@@ -232,11 +232,11 @@ pub fn Learner.next_path(edit self) -> Suggestion? {
     return Suggestion { path, is_exploring: true, is_retry: true }
   }
 
-  proof open_paths_agree(self)
+  proof paths_agree(self)
 
   // If the exploring set has a path, there's a usable one to suggest.
   prove if not @explorer.paths.is_empty() {
-    @network.dag.is_open_path(@is_usable, @explorer.paths[0])
+    @network.dag.is_allowed_path(@is_usable, @explorer.paths[0])
   }
 
   if @explorer.next(@memory.fit) is some(path) {
@@ -272,7 +272,7 @@ fn Learner.next_retry(edit self) -> List<Text>? {
   claim (result is some(path) and @is_latest(path))
     or @fallback.turns_until_latest <= old @fallback.turns_until_latest - Int(@should_fall_back())
 
-  proof open_paths_agree(self)
+  proof paths_agree(self)
 
   if not @explorer.paths.is_empty() {
     return @names_of_open(try @rests.next(@network.dag, @is_open))
@@ -489,7 +489,7 @@ pub fn Learner.exploring_set(self) -> List<List<Text>> {
     if @is_usable_path(other) { result.size > 0 }
   }
 
-  proof open_paths_agree(self)
+  proof paths_agree(self)
 
   @explorer.paths.map(path => @names_of_open(path))
 }
@@ -573,9 +573,9 @@ fn replan(
 }
 
 fn Learner.names_of_open(self, path: [Size]) -> List<Text> {
-  proved require @network.dag.is_open_path(@is_open, path)
+  proved require @network.dag.is_allowed_path(@is_open, path)
   claim @is_open_path(result) and @network.numbered(result) == path
-  claim @is_usable_path(result) == @network.dag.is_open_path(@is_usable, path)
+  claim @is_usable_path(result) == @network.dag.is_allowed_path(@is_usable, path)
 
   @network.names_of(path)
 }
@@ -640,10 +640,11 @@ pub spec fn Learner.evidence_on(self, path: [Text]) -> F64 {
   @memory.fit.evidence(@network.numbered(path))
 }
 
-proof fn open_paths_agree(learner: Learner) {
+// A path that's open or usable by its names is so by its numbers too.
+proof fn paths_agree(learner: Learner) {
   claim every path: List<Text> {
     if learner.is_open_path(path) {
-      learner.network.dag.is_open_path(learner.is_open, learner.network.numbered(path))
+      learner.network.dag.is_allowed_path(learner.is_open, learner.network.numbered(path))
     }
   } by {
     // A step is open by name just when it is by number, so only the connections need a reason.
@@ -652,7 +653,7 @@ proof fn open_paths_agree(learner: Learner) {
 
   claim every path: List<Text> {
     if learner.is_usable_path(path) {
-      learner.network.dag.is_open_path(learner.is_usable, learner.network.numbered(path))
+      learner.network.dag.is_allowed_path(learner.is_usable, learner.network.numbered(path))
     }
   } by {
     network.names_and_numbers_agree(learner.network, path)

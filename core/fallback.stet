@@ -37,9 +37,9 @@ pub fn Fallback.next(edit self, graph: Dag, is_open: [Bool]) -> List<Size>? {
   require is_open.size == graph.links.size
   proved require if @latest is some(path) { graph.leads_to_finish(graph.start, path) }
 
-  claim if result is some(path) { graph.is_open_path(is_open, path) }
+  claim if result is some(path) { graph.is_allowed_path(is_open, path) }
   claim every other: List<Size> {
-    if graph.is_open_path(is_open, other) { result is not none }
+    if graph.is_allowed_path(is_open, other) { result is not none }
   }
 
   claim (result is not none and result == @latest)

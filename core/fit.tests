@@ -1,6 +1,6 @@
 import random
 import ./dag { total_cost }
-import ./samples { nearly_spanning_turns, open_paths, random_dag, rank, turning_at }
+import ./samples { all_paths, nearly_spanning_turns, random_dag, rank, turning_at }
 
 data Trip { path: List<Size>, total: F64 }
 
@@ -52,7 +52,7 @@ test "the fit is least squares, and has evidence on just the paths that are span
   var rng = random.new(seed)
   graph = random_dag(edit rng)
   size = graph.links.size
-  paths = open_paths(graph, List.filled(size, true))
+  paths = all_paths(graph)
   trips = random_trips(edit rng, paths)
   fit = fitted(size, trips)
   expect is_least_squares(fit.costs, trips, 1e-9)
@@ -108,7 +108,7 @@ test "at any age, a fit knows just what its trips span, and goes on learning" (s
   var rng = random.new(seed)
   graph = random_dag(edit rng)
   size = graph.links.size
-  paths = open_paths(graph, List.filled(size, true))
+  paths = all_paths(graph)
   early = random_trips(edit rng, paths)
   late = random_trips(edit rng, paths)
   var fit = aged(size, early, 10.pow(rng.between(0, 10)), edit rng)
@@ -185,7 +185,7 @@ test "the smallest costs are those that gradient descent finds" (seed: u32) {
   var rng = random.new(seed)
   graph = random_dag(edit rng)
   size = graph.links.size
-  trips = random_trips(edit rng, open_paths(graph, List.filled(size, true)))
+  trips = random_trips(edit rng, all_paths(graph))
   fit = fitted(size, trips)
   expected = descended(size, trips)
 
@@ -204,7 +204,7 @@ test "a path's evidence is one over the variance of its estimate" (seed: u32) {
   var rng = random.new(seed)
   graph = random_dag(edit rng)
   size = graph.links.size
-  paths = open_paths(graph, List.filled(size, true))
+  paths = all_paths(graph)
   trips = random_trips(edit rng, paths)
   taken = trips.map(trip => trip.path)
   spanned = paths.filter(path => rank(size, taken + [path]) == rank(size, taken))

@@ -1,5 +1,5 @@
 import random
-import ./samples { open_paths, random_dag }
+import ./samples { all_paths, random_dag }
 
 test "the total that fills a batch forgets the batch before it" {
   var memory = Memory.new(1, 3), forgetting = List<Int>(), counts = List<Int>()
@@ -16,7 +16,7 @@ test "to the last bit, it's as if the forgotten totals had never come" (seed: u3
   var rng = random.new(seed), remembered = List<(List<Size>, F64)>()
   graph = random_dag(edit rng)
   size = graph.links.size
-  paths = open_paths(graph, List.filled(size, true))
+  paths = all_paths(graph)
   batch_size = rng.between(1, 6)
   var memory = Memory.new(size, batch_size)
   for _ in 0..30 {

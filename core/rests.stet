@@ -79,13 +79,13 @@ pub fn Rests.next(edit self, graph: Dag, is_open: [Bool]) -> List<Size>? {
 
   claim @was_retry == (result is not none)
   claim if result is some(path) {
-    graph.is_open_path(is_open, path)
+    graph.is_allowed_path(is_open, path)
       and not old @was_retry
       and any step in path { (old self).is_due(step) }
   }
 
   claim every other: List<Size> {
-    if graph.is_open_path(is_open, other)
+    if graph.is_allowed_path(is_open, other)
         and not old @was_retry
         and any step in other { (old self).is_due(step) } {
       result is not none
@@ -118,7 +118,7 @@ fn Rests.longest_due(self, graph: Dag, is_open: [Bool]) -> Size? {
   }
 
   claim every other: List<Size> {
-    if graph.is_open_path(is_open, other) and any step in other { @is_due(step) } {
+    if graph.is_allowed_path(is_open, other) and any step in other { @is_due(step) } {
       result is not none
     }
   }
@@ -135,7 +135,7 @@ fn Rests.retry_for(edit self, graph: Dag, is_open: [Bool], step: Size) -> List<S
   require is_open.size == graph.links.size, step < graph.links.size
   proved require graph.start <= graph.links[step].from < graph.finish
 
-  claim graph.is_open_path(is_open, result) and result.has(step)
+  claim graph.is_allowed_path(is_open, result) and result.has(step)
 
   through = graph.only_through(is_open, step)
   costs = List<Cost>.filled_by(through.size, other => if @has(other) { 1.0 } else { 0.0 })

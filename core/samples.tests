@@ -40,17 +40,21 @@ pub fn nearly_spanning_turns(stage_count: Size) -> List<List<Int>> {
   paths
 }
 
-pub fn open_paths(graph: Dag, is_open: [Bool]) -> List<List<Size>> {
-  paths_from(graph, is_open, graph.start)
+pub fn all_paths(graph: Dag) -> List<List<Size>> {
+  allowed_paths(graph, graph.links.map(_ => true))
 }
 
-fn paths_from(graph: Dag, is_open: [Bool], place: Size) -> List<List<Size>> {
+pub fn allowed_paths(graph: Dag, is_allowed: [Bool]) -> List<List<Size>> {
+  paths_from(graph, is_allowed, graph.start)
+}
+
+fn paths_from(graph: Dag, is_allowed: [Bool], place: Size) -> List<List<Size>> {
   if place == graph.finish { return [[]] }
 
   var paths = List<List<Size>>()
   for step, link in graph.links {
-    if link.from != place or not is_open[step] { continue }
-    for rest in paths_from(graph, is_open, link.to) { paths.push([step] + rest) }
+    if link.from != place or not is_allowed[step] { continue }
+    for rest in paths_from(graph, is_allowed, link.to) { paths.push([step] + rest) }
   }
 
   paths

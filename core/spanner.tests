@@ -1,18 +1,18 @@
 import random
 import ./dag { Link }
 import ./fit { Fit }
-import ./samples { open_paths, random_dag, rank, stages }
+import ./samples { allowed_paths, random_dag, rank, stages }
 
 test "ten stages of three steps have 59,049 paths, and 21 span them" {
   paths = spanning_paths(stages(10, 3), List.filled(30, true))
   expect paths.size == 21 and rank(30, paths) == 21
 }
 
-test "there's nothing to explore if every path is closed" {
+test "there's nothing to explore if no path is allowed" {
   expect spanning_paths(stages(2, 2), [true, true, false, false]).is_empty()
 }
 
-test "the last check notices a step that's left out, unless no open path takes it" {
+test "the last check notices a step that's left out, unless no allowed path takes it" {
   graph = stages(2, 2)
   expect not leaves_out_a_step(graph, [true, true, true, true], [[0, 2], [1, 3]])
   expect leaves_out_a_step(graph, [true, true, true, true], [[0, 2], [1, 2]])
@@ -21,14 +21,14 @@ test "the last check notices a step that's left out, unless no open path takes i
   expect not leaves_out_a_step(graph, [true, true, false, false], [])
 }
 
-test "the paths are open, span every open path, and have none to spare" (seed: u32) {
+test "the paths are allowed, span every allowed path, and have none to spare" (seed: u32) {
   var rng = random.new(seed)
   graph = random_dag(edit rng)
   size = graph.links.size
-  is_open = graph.links.map(_ => rng.chance(0.85))
-  all = open_paths(graph, is_open)
+  is_allowed = graph.links.map(_ => rng.chance(0.85))
+  all = allowed_paths(graph, is_allowed)
 
-  picked = spanning_paths(graph, is_open)
+  picked = spanning_paths(graph, is_allowed)
   expect picked.all(path => all.has(path))
   expect rank(size, picked) == picked.size
   expect rank(size, all) == picked.size
@@ -61,8 +61,8 @@ fn ladder(length: Size, reach: Size, seed: Size) -> Dag {
 
 // A fit to a total of 1 on one picked path, and 0 on the rest, gives each path's share of that one.
 fn largest_share(graph: Dag) -> F64 {
-  is_open = graph.links.map(_ => true)
-  picked = spanning_paths(graph, is_open)
+  is_allowed = graph.links.map(_ => true)
+  picked = spanning_paths(graph, is_allowed)
   var largest = 0.0
   for chosen in picked {
     for sign in [1.0, -1.0] {
@@ -71,7 +71,7 @@ fn largest_share(graph: Dag) -> F64 {
         fit.add(path, if path == chosen { sign } else { 0.0 })
       }
 
-      lowest = graph.cheapest_path(is_open, fit.costs) else panic("every step is open")
+      lowest = graph.cheapest_path(is_allowed, fit.costs) else panic("every step is allowed")
       largest = max(largest, -total_cost(fit.costs, lowest))
     }
   }

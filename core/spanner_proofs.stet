@@ -1,10 +1,11 @@
 // Why `pick_paths` finds a path if there is one: until it does, each slot still stands for its
-// own step alone, so the slot of any open path's first step gets filled. Nothing here is compiled.
+// own step alone, so the slot of any allowed path's first step gets filled. None of this is
+// compiled.
 part of spanner
 
-spec fn are_open(graph: Dag, is_open: [Bool], slots: [Slot]) -> Bool {
+spec fn are_allowed(graph: Dag, is_allowed: [Bool], slots: [Slot]) -> Bool {
   every slot in slots {
-    if slot.path is some(path) { graph.is_open_path(is_open, path) }
+    if slot.path is some(path) { graph.is_allowed_path(is_allowed, path) }
   }
 }
 

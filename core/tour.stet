@@ -14,24 +14,24 @@ pub type Tour { rng: random.Rng, way: Way = :in_order, last_in_order: List<Size>
 // The same seed always gives the same tour.
 pub fn Tour.new(seed: Int) -> Tour { Tour { rng: random.new(seed) } }
 
-// Returns a path that takes only open steps, which may be different ones on each call.
-pub fn Tour.next(edit self, graph: Dag, is_open: [Bool]) -> List<Size>? {
-  require is_open.size == graph.links.size
+// Returns a path that takes only allowed steps, which may be different ones on each call.
+pub fn Tour.next(edit self, graph: Dag, is_allowed: [Bool]) -> List<Size>? {
+  require is_allowed.size == graph.links.size
 
-  claim if result is some(path) { graph.is_open_path(is_open, path) }
+  claim if result is some(path) { graph.is_allowed_path(is_allowed, path) }
   claim every other: List<Size> {
-    if graph.is_open_path(is_open, other) { result is not none }
+    if graph.is_allowed_path(is_allowed, other) { result is not none }
   }
 
   var exits = List.filled(graph.place_count, List<Size>())
-  for step, is_on_path in graph.steps_on_paths(is_open) {
+  for step, is_on_path in graph.steps_on_paths(is_allowed) {
     if is_on_path { exits[graph.links[step].from].push(step) }
   }
 
   // One step is chosen out of each place, and the only path that costs nothing follows those.
   var costs = List<Cost>.filled(graph.links.size, 1.0)
   for step in @choose(graph, exits) { costs[step] = 0.0 }
-  path = try graph.cheapest_path(is_open, costs)
+  path = try graph.cheapest_path(is_allowed, costs)
 
   if @way is :in_order { @last_in_order = path }
   @way = Way.all[(Int(@way) + 1) % Way.all.size]
@@ -60,7 +60,7 @@ fn Tour.choose(edit self, graph: Dag, exits: [List<Size>]) -> List<Size> {
 }
 
 // How the next path after `last` begins, in dictionary order, up to the step where the two part.
-// It's empty if it's time to start again. Some of `last`'s steps may have closed since.
+// It's empty if it's time to start again. Some of `last`'s steps may no longer be allowed.
 fn next_beginning(graph: Dag, exits: [List<Size>], last: [Size]) -> List<Size> {
   var turn: (Size, Size)? = none
   for at, step in last {

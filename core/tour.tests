@@ -1,30 +1,30 @@
 import random
 import ./dag { Link }
-import ./samples { open_paths, random_dag, stages }
+import ./samples { all_paths, allowed_paths, random_dag, stages }
 
-fn Tour.next_few(edit self, graph: Dag, is_open: [Bool], count: Size) -> List<List<Size>> {
-  List.filled_by(count, _ => @next(graph, is_open) else panic("some path is open"))
+fn Tour.next_few(edit self, graph: Dag, is_allowed: [Bool], count: Size) -> List<List<Size>> {
+  List.filled_by(count, _ => @next(graph, is_allowed) else panic("some path is allowed"))
 }
 
-test "any three turns for each open path take them all, and no other" (seed: u32) {
+test "any three turns for each allowed path take them all, and no other" (seed: u32) {
   var rng = random.new(seed), tour = Tour.new(seed)
   graph = random_dag(edit rng)
   for _ in 0..3 {
-    is_open = graph.links.map(_ => rng.chance(0.85))
-    paths = open_paths(graph, is_open)
-    if paths.is_empty() { expect tour.next(graph, is_open) is none }
-    expect Set.of(tour.next_few(graph, is_open, 3 * paths.size)) == Set.of(paths)
+    is_allowed = graph.links.map(_ => rng.chance(0.85))
+    paths = allowed_paths(graph, is_allowed)
+    if paths.is_empty() { expect tour.next(graph, is_allowed) is none }
+    expect Set.of(tour.next_few(graph, is_allowed, 3 * paths.size)) == Set.of(paths)
   }
 }
 
-test "a path that stays open isn't missed, however the others close and reopen" (seed: u32) {
+test "a path that stays allowed isn't missed, however the others come and go" (seed: u32) {
   var rng = random.new(seed), tour = Tour.new(seed)
   graph = random_dag(edit rng)
-  paths = open_paths(graph, graph.links.map(_ => true))
+  paths = all_paths(graph)
   kept = rng.choice(paths) else return
   taken = List.filled_by(3 * paths.size, _ => {
-    is_open = List.filled_by(graph.links.size, step => kept.has(step) or rng.chance(0.5))
-    tour.next(graph, is_open)
+    is_allowed = List.filled_by(graph.links.size, step => kept.has(step) or rng.chance(0.5))
+    tour.next(graph, is_allowed)
   })
 
   expect taken.has(kept)

@@ -1,7 +1,7 @@
 // Retries while no path is usable, which have to find a path that works.
 import random
 import routes { BadTotal, Learner, TripCount }
-import ../core/samples { open_paths, random_dag }
+import ../core/samples { all_paths, allowed_paths, random_dag }
 import ./learners { no_revisits, random_options }
 import ./networks {
   diagonal, many_stages, named, numbered, readme_network, shuffled_network, three_stages,
@@ -68,8 +68,8 @@ test "while no path is usable, retries take the latest total's path and every ot
   graph = random_dag(edit rng)
   size = graph.links.size
   is_open = graph.links.map(_ => rng.chance(0.9))
-  every_path = open_paths(graph, List.filled(size, true))
-  open = open_paths(graph, is_open)
+  every_path = all_paths(graph)
+  open = allowed_paths(graph, is_open)
   if open.is_empty() { return }
 
   options = random_options(edit rng, batch_size: none)
@@ -135,7 +135,7 @@ fn expect_trips_get_through(seed: u32, batch_size: TripCount?) {
   var rng = random.new(seed)
   graph = random_dag(edit rng)
   size = graph.links.size
-  paths = open_paths(graph, List.filled(size, true))
+  paths = all_paths(graph)
   kept = rng.choice(paths) else return
   working = paths.filter(path => path == kept or rng.chance(0.1))
   options = random_options(edit rng, batch_size)

@@ -3,7 +3,7 @@
 import random
 import routes { Learner, Options, Suggestion, TripCount }
 import ../core/dag { Dag }
-import ../core/samples { open_paths, random_dag, rank }
+import ../core/samples { all_paths, allowed_paths, random_dag, rank }
 import ./learners { random_options }
 import ./networks { named, numbered, shuffled_network }
 
@@ -73,12 +73,11 @@ type Model {
 }
 
 fn Model.new(graph: Dag, options: Options) -> Model {
-  is_open = List.filled(graph.links.size, true)
   Model {
     graph,
     options,
-    every_path: open_paths(graph, is_open),
-    is_open,
+    every_path: all_paths(graph),
+    is_open: List.filled(graph.links.size, true),
     schedule: Schedule { options },
     blame: Blame.new(options, graph.links.size),
   }
@@ -87,7 +86,7 @@ fn Model.new(graph: Dag, options: Options) -> Model {
 fn Model.size(self) -> Size { @graph.links.size }
 
 fn Model.usable_paths(self) -> List<List<Size>> {
-  open_paths(@graph, @is_open).filter(path => @blame.resting_among(path).is_empty())
+  allowed_paths(@graph, @is_open).filter(path => @blame.resting_among(path).is_empty())
 }
 
 // Whether the remembered totals fix the total of each of these lists of steps.
@@ -102,7 +101,7 @@ fn Model.set_open(edit self, edit learner: Learner, step: Size, is_open: Bool) {
 }
 
 fn Model.next_path(edit self, edit learner: Learner) -> List<Size>? {
-  open = open_paths(@graph, @is_open)
+  open = allowed_paths(@graph, @is_open)
   before = learner
   suggestion = learner.next_path()
   expect (suggestion is none) == open.is_empty()

@@ -2,7 +2,7 @@
 // come back, however many others are down, and even if it only works beside one of those.
 import random
 import routes { Options, Suggestion }
-import ../core/samples { open_paths, random_dag }
+import ../core/samples { all_paths, random_dag }
 import ./learners { random_options, taught }
 import ./networks {
   TestNetwork, diagonal, many_stages, named, readme_network, shuffled_network, three_stages,
@@ -137,7 +137,7 @@ test "while a step keeps resting, no open path through it goes untried for good"
   var rng = random.new(seed)
   graph = random_dag(edit rng)
   size = graph.links.size
-  paths = open_paths(graph, List.filled(size, true))
+  paths = all_paths(graph)
   sought = rng.choice(paths) else return
   options = random_options(edit rng, batch_size: none)
   var learner = shuffled_network(graph, edit rng).learner(options)

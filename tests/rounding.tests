@@ -4,7 +4,7 @@
 import random
 import routes { Learner, Options }
 import ../core/dag { Dag }
-import ../core/samples { open_paths, random_dag, stages }
+import ../core/samples { all_paths, random_dag, stages }
 import ./exact_fit { ExactFit, Run }
 import ./networks { named, numbered, numbered_network }
 import ./sender { suggest }
@@ -67,10 +67,6 @@ fn small_graph(edit rng: random.Rng) -> Dag {
 
   width = rng.between(2, 3)
   stages(rng.between(2, 9 / width), width)
-}
-
-fn all_paths(graph: Dag) -> List<List<Size>> {
-  open_paths(graph, List.filled(graph.links.size, true))
 }
 
 fn random_path(edit rng: random.Rng, stage_count: Size, width: Size) -> List<Size> {
