@@ -7,14 +7,13 @@
 
 pub module
 
-import ./core/dag { Dag }
+import ./core/dag
 import ./core/explorer { Explorer }
 import ./core/fallback { Fallback }
 import ./core/memory { Memory, Trip }
 import ./core/network { Network }
 import ./core/options
 import ./core/rests { Rests }
-import ./core/spanner
 import ./core/strikes { Strikes }
 
 // These are described where they're defined, in core/.
@@ -57,13 +56,12 @@ pub type Learner {
   strikes: Strikes,
   rests: Rests,
   fallback: Fallback,
-  is_usable: List<Bool>,
   explorer: Explorer,
   memory: Memory,
 }
   claim @is_open.size == @network.steps.size
-  claim @is_usable.size == @is_open.size
-  claim every step, is_usable in @is_usable {
+  claim @explorer.is_usable.size == @is_open.size
+  claim every step, is_usable in @explorer.is_usable {
     is_usable == (@is_open[step] and not @strikes.is_resting(step))
   }
   claim @strikes.counts.size == @network.steps.size
@@ -73,9 +71,7 @@ pub type Learner {
   claim if @fallback.latest is some(path) { @network.dag.leads_to_finish(@network.dag.start, path) }
   claim @memory.fit.costs.size == @network.steps.size
   claim @memory.batch_size() == @options.batch_size
-  claim @explorer.paths.size <= @network.steps.size
-  claim every path in @explorer.paths { @network.dag.is_allowed_path(@is_usable, path) }
-  claim spanner.covers(@network.dag, @is_usable, @explorer.paths)
+  claim @explorer.is_planned_for(@network.dag)
   claim every at, path in @explorer.paths {
     @explorer.is_unsure_of(at) or every step in path { @memory.fit.has_seen(step) }
   }
@@ -101,7 +97,7 @@ pub type Learner {
   // The set is only picked again when the usable steps change, and then all of it is looked at.
   // `report` has its own claim, since it may also forget.
   claim every pub method except [next_path, report] {
-    if @is_usable == old @is_usable {
+    if @explorer.is_usable == old @explorer.is_usable {
       identical(@explorer, old @explorer)
     } else {
       @explorer.is_unsure_of_all()
@@ -138,14 +134,12 @@ pub fn Learner.new(start: Str, finish: Str, steps: [Step], options: Options = Op
 
   net = Network.new(start, finish, steps)
   is_open = List.filled(net.steps.size, true)
-  paths = spanner.spanning_paths(net.dag, is_open)
   Learner {
     strikes: Strikes.new(is_open.size, options.strikes_to_rest),
     rests: Rests.new(options.longest_wait),
     fallback: Fallback.new(),
-    explorer: Explorer.new(options, paths),
+    explorer: Explorer.new(options, net.dag, is_open),
     memory: Memory.new(is_open.size, options.batch_size),
-    is_usable: is_open,
     is_open,
     network: net,
     options,
@@ -235,15 +229,15 @@ pub fn Learner.next_path(edit self) -> Suggestion? {
   proof paths_agree(self)
 
   // If the exploring set has a path, there's a usable one to suggest.
-  prove if not @explorer.paths.is_empty() {
-    @network.dag.is_allowed_path(@is_usable, @explorer.paths[0])
+  prove if @has_usable_path() {
+    @network.dag.is_allowed_path(@explorer.is_usable, @explorer.paths[0])
   }
 
   if @explorer.next(@memory.fit) is some(path) {
     return Suggestion { path: @names_of_open(path), is_exploring: true }
   }
 
-  best = @network.dag.cheapest_path(@is_usable, @memory.fit.costs)
+  best = @network.dag.cheapest_path(@explorer.is_usable, @memory.fit.costs)
   Suggestion { path: @names_of_open(try best), is_exploring: false }
 }
 
@@ -253,7 +247,7 @@ fn Learner.next_retry(edit self) -> List<Text>? {
   claim @fallback.latest == old @fallback.latest
   claim if result is some(path) { @is_open_path(path) and not @is_usable_path(path) }
   claim @rests.was_retry
-    == (result is not none or (@explorer.paths.is_empty() and old @rests.was_retry))
+    == (result is not none or (not @has_usable_path() and old @rests.was_retry))
 
   claim every other: List<Text> {
     if result is some(path) and @is_usable_path(other) {
@@ -263,7 +257,7 @@ fn Learner.next_retry(edit self) -> List<Text>? {
 
   claim every other: List<Text> {
     if @is_open_path(other)
-        and (@explorer.paths.is_empty()
+        and (not @has_usable_path()
           or (not old @rests.was_retry and any name in other { (old self).is_due(name) })) {
       result is not none
     }
@@ -274,7 +268,7 @@ fn Learner.next_retry(edit self) -> List<Text>? {
 
   proof paths_agree(self)
 
-  if not @explorer.paths.is_empty() {
+  if @has_usable_path() {
     return @names_of_open(try @rests.next(@network.dag, @is_open))
   }
 
@@ -309,8 +303,8 @@ pub fn Learner.report(edit self, path: [Text], total: F64) fails PathError | Bad
     }
   }
 
-  claim if @is_usable == old @is_usable { @explorer.paths == old @explorer.paths }
-  claim if @is_usable == old @is_usable and (fails or forgotten == 0) {
+  claim if @explorer.is_usable == old @explorer.is_usable { @explorer.paths == old @explorer.paths }
+  claim if @explorer.is_usable == old @explorer.is_usable and (fails or forgotten == 0) {
     identical(@explorer, old @explorer)
   } else {
     @explorer.is_unsure_of_all()
@@ -351,7 +345,7 @@ pub fn Learner.report(edit self, path: [Text], total: F64) fails PathError | Bad
   @fallback.set_latest(steps)
   if @strikes.clear(steps) {
     @rests.end(steps)
-    replan(@network.dag, @strikes.usable(@is_open), edit @is_usable, edit @explorer)
+    @explorer.replan(@network.dag, @strikes.usable(@is_open))
   }
 }
 
@@ -376,7 +370,7 @@ pub fn Learner.report_failure(edit self, path: [Text]) fails PathError {
   put_to_rest = @strikes.add(steps)
   if not put_to_rest.is_empty() {
     @rests.begin(put_to_rest)
-    replan(@network.dag, @strikes.usable(@is_open), edit @is_usable, edit @explorer)
+    @explorer.replan(@network.dag, @strikes.usable(@is_open))
   }
 }
 
@@ -408,7 +402,7 @@ pub fn Learner.estimate(self, path: [Text]) -> Estimate? fails PathError {
 
   // The exploring set's totals fix those of all usable paths. The fit alone can miss that, since a
   // sum of paths that are each within its margin for rounding may be outside it.
-  is_explored = @explorer.is_sure() and steps.all(step => @is_usable[step])
+  is_explored = @explorer.is_sure() and steps.all(step => @explorer.is_usable[step])
   support = @memory.fit.support(steps)
   if not (support.is_spanned or is_explored) { return none }
   Estimate { total: dag.total_cost(@memory.fit.costs, steps), evidence: support.evidence }
@@ -529,15 +523,9 @@ fn Learner.set_open(edit self, names: [Text], is_open: Bool) fails PathError {
     }
   }
 
-  claim identical(self, Learner {
-    ..old self,
-    is_open: @is_open,
-    is_usable: @is_usable,
-    explorer: @explorer,
-  })
-
+  claim identical(self, Learner { ..old self, is_open: @is_open, explorer: @explorer })
   claim if @is_open == old @is_open { identical(self, old self) }
-  claim if @is_usable == old @is_usable {
+  claim if @explorer.is_usable == old @explorer.is_usable {
     identical(@explorer, old @explorer)
   } else {
     @explorer.is_unsure_of_all()
@@ -556,26 +544,23 @@ fn Learner.set_open(edit self, names: [Text], is_open: Bool) fails PathError {
     @is_open[step] = is_open
   }
 
-  replan(@network.dag, @strikes.usable(@is_open), edit @is_usable, edit @explorer)
+  @explorer.replan(@network.dag, @strikes.usable(@is_open))
 }
 
-// Picks a new exploring set, unless the usable steps are the same, as when a resting one is closed.
-fn replan(
-  graph: Dag,
-  take now_usable: List<Bool>,
-  edit is_usable: List<Bool>,
-  edit explorer: Explorer,
-) {
-  if now_usable == is_usable { return }
+// Whether some path is usable. If none is, every suggestion is a retry.
+fn Learner.has_usable_path(self) -> Bool {
+  claim result == any path: List<Text> { @is_usable_path(path) }
 
-  explorer.replace_paths(spanner.spanning_paths(graph, now_usable))
-  is_usable = now_usable
+  proof paths_agree(self)
+  prove if not @explorer.paths.is_empty() { @is_usable_path(@names_of_open(@explorer.paths[0])) }
+
+  not @explorer.paths.is_empty()
 }
 
 fn Learner.names_of_open(self, path: [Size]) -> List<Text> {
   proved require @network.dag.is_allowed_path(@is_open, path)
   claim @is_open_path(result) and @network.numbered(result) == path
-  claim @is_usable_path(result) == @network.dag.is_allowed_path(@is_usable, path)
+  claim @is_usable_path(result) == @network.dag.is_allowed_path(@explorer.is_usable, path)
 
   @network.names_of(path)
 }
@@ -617,9 +602,9 @@ pub spec fn Learner.is_latest(self, path: [Text]) -> Bool {
   @fallback.latest == some(@network.numbered(path))
 }
 
-// Whether no path is usable, which leaves the exploring set empty, and the latest total's is open.
+// Whether no path is usable, and the latest total's is open.
 pub spec fn Learner.should_fall_back(self) -> Bool {
-  @explorer.paths.is_empty() and @fallback.is_latest_open(@is_open)
+  not @has_usable_path() and @fallback.is_latest_open(@is_open)
 }
 
 pub spec fn Learner.estimated_total(self, path: [Text]) -> F64 {
@@ -653,7 +638,10 @@ proof fn paths_agree(learner: Learner) {
 
   claim every path: List<Text> {
     if learner.is_usable_path(path) {
-      learner.network.dag.is_allowed_path(learner.is_usable, learner.network.numbered(path))
+      learner.network.dag.is_allowed_path(
+        learner.explorer.is_usable,
+        learner.network.numbered(path),
+      )
     }
   } by {
     network.names_and_numbers_agree(learner.network, path)

@@ -1,14 +1,18 @@
-// Decides when to explore, and which path of the exploring set to try.
+// Keeps the exploring set, and decides when to explore and which of its paths to try.
+import ./dag { Dag }
 import ./fit { Fit }
 import ./options { Options }
+import ./spanner
 
 // Evidence is rounded, so that one trip can come to a hair under 1. This is a part of one trip, and
 // not of `min_trips`, or a large enough `min_trips` would be let off whole trips.
 const rounding_margin = 1e-6
 
-// `unsure` has the positions of the paths that may still lack evidence, in the order to try them.
+// `paths` is the exploring set, which was picked for the steps in `is_usable`. `unsure` has the
+// positions of the paths that may still lack evidence, in the order to try them.
 pub type Explorer {
   pub readonly options: Options,
+  pub readonly is_usable: List<Bool>,
   pub readonly paths: List<List<Size>>,
   unsure: Deque<Size>,
   pub readonly revisits: Size = 0,
@@ -16,24 +20,48 @@ pub type Explorer {
 }
   claim every at in @unsure { at < @paths.size }
   claim every method { @options == old @options }
+  claim every pub method except [replan] { @is_usable == old @is_usable and @paths == old @paths }
 
-pub fn Explorer.new(options: Options, take paths: List<List<Size>>) -> Explorer {
-  claim result.options == options and result.paths == old paths and result.is_unsure_of_all()
+pub fn Explorer.new(options: Options, graph: Dag, take is_usable: List<Bool>) -> Explorer {
+  require is_usable.size == graph.links.size
+
+  claim result.options == options and result.is_usable == old is_usable
+  claim result.is_planned_for(graph) and result.is_unsure_of_all()
   claim result.revisits == 0 and result.trips_since_revisit == 0
 
-  var explorer = Explorer { options, paths: [], unsure: Deque() }
-  explorer.replace_paths(paths)
+  var explorer = Explorer { options, is_usable, paths: [], unsure: Deque() }
+  explorer.pick_paths(graph)
   explorer
+}
+
+// Picks a new exploring set, unless the usable steps are the same, as when a resting one is closed.
+pub fn Explorer.replan(edit self, graph: Dag, take is_usable: List<Bool>) {
+  require is_usable.size == graph.links.size
+
+  claim @is_usable == old is_usable
+  claim @revisits == old @revisits and @trips_since_revisit == old @trips_since_revisit
+  claim if @is_usable == old @is_usable {
+    identical(self, old self)
+  } else {
+    @is_planned_for(graph) and @is_unsure_of_all()
+  }
+
+  if is_usable == @is_usable { return }
+
+  @is_usable = is_usable
+  @pick_paths(graph)
 }
 
 // The count of revisits carries over, so that a step which often closes and reopens doesn't keep
 // exploring at its early rate.
-pub fn Explorer.replace_paths(edit self, take paths: List<List<Size>>) {
-  claim @paths == old paths and @is_unsure_of_all()
-  claim @revisits == old @revisits and @trips_since_revisit == old @trips_since_revisit
+fn Explorer.pick_paths(edit self, graph: Dag) {
+  require @is_usable.size == graph.links.size
 
-  @unsure = Deque.of(List.filled_by(paths.size, at => at))
-  @paths = paths
+  claim identical(self, Explorer { ..old self, paths: @paths, unsure: @unsure })
+  claim @is_planned_for(graph) and @is_unsure_of_all()
+
+  @paths = spanner.spanning_paths(graph, @is_usable)
+  @unsure = Deque.of(List.filled_by(@paths.size, at => at))
 }
 
 // Has every path's evidence looked at again, since some of it was forgotten. Those that are waiting
@@ -49,7 +77,6 @@ pub fn Explorer.doubt_all(edit self) {
 
 // Returns the path to explore now, or none if this trip should take the best one.
 pub fn Explorer.next(edit self, fit: Fit) -> List<Size>? {
-  claim @paths == old @paths
   claim if result is some(path) { @paths.has(path) }
   claim @follows(old self, fit, result is not none)
   claim if result is some(path) and not @is_sure() { fit.evidence(path) < F64(@options.min_trips) }
@@ -108,6 +135,13 @@ fn Explorer.next_revisit(edit self) -> Size? {
 }
 
 // The claims above are written in these terms, which are never compiled.
+
+// Whether the set has only usable paths, no more than the graph has steps, and misses no step.
+pub spec fn Explorer.is_planned_for(self, graph: Dag) -> Bool {
+  @paths.size <= graph.links.size
+    and (every path in @paths { graph.is_allowed_path(@is_usable, path) })
+    and spanner.covers(graph, @is_usable, @paths)
+}
 
 pub spec fn Explorer.is_unsure_of(self, at: Int) -> Bool { @unsure.items().has(at) }
 
