@@ -59,23 +59,26 @@ pub type Learner {
   explorer: Explorer,
   memory: Memory,
 }
-  claim @is_open.size == @network.steps.size
-  claim @explorer.is_usable.size == @is_open.size
+  // The parts agree with the network and the options.
+  claim @is_open.size == @network.steps.size and @explorer.is_usable.size == @network.steps.size
+  claim @strikes.counts.size == @network.steps.size
+    and @memory.fit.costs.size == @network.steps.size
+  claim @strikes.limit == @options.strikes_to_rest and @rests.longest_wait == @options.longest_wait
+  claim @explorer.options == @options and @memory.batch_size() == @options.batch_size
+  claim if @fallback.latest is some(path) { @network.dag.leads_to_finish(@network.dag.start, path) }
+  // They agree with each other on which steps are resting, usable and explored.
+  claim every step: Size { @rests.has(step) == @strikes.is_resting(step) }
   claim every step, is_usable in @explorer.is_usable {
     is_usable == (@is_open[step] and not @strikes.is_resting(step))
   }
-  claim @strikes.counts.size == @network.steps.size
-  claim every step: Size { @rests.has(step) == @strikes.is_resting(step) }
-  claim @strikes.limit == @options.strikes_to_rest and @rests.longest_wait == @options.longest_wait
-  claim @explorer.options == @options
-  claim if @fallback.latest is some(path) { @network.dag.leads_to_finish(@network.dag.start, path) }
-  claim @memory.fit.costs.size == @network.steps.size
-  claim @memory.batch_size() == @options.batch_size
   claim @explorer.is_planned_for(@network.dag)
   claim every at, path in @explorer.paths {
     @explorer.is_unsure_of(at) or every step in path { @memory.fit.has_seen(step) }
   }
-  claim every method { identical(@network, old @network) }
+  // Which calls may change each part.
+  claim every method {
+    identical(@network, old @network) and @options == old @options
+  }
   claim every pub method except [close, reopen] { @is_open == old @is_open }
   claim every pub method except [report] {
     identical(@memory, old @memory) and @fallback.latest == old @fallback.latest
@@ -88,10 +91,7 @@ pub type Learner {
   claim every pub method except [next_path] {
     @rests.was_retry == old @rests.was_retry
       and @fallback.turns_until_latest == old @fallback.turns_until_latest
-  }
-  claim every method { @options == old @options }
-  claim every pub method except [next_path] {
-    @explorer.revisits == old @explorer.revisits
+      and @explorer.revisits == old @explorer.revisits
       and @explorer.trips_since_revisit == old @explorer.trips_since_revisit
   }
   // The set is only picked again when the usable steps change, and then all of it is looked at.
@@ -149,77 +149,48 @@ pub fn Learner.new(start: Str, finish: Str, steps: [Step], options: Options = Op
 // Returns the path for the next trip, or none if every path has a closed step. You needn't wait for
 // one trip's total before you ask again.
 pub fn Learner.next_path(edit self) -> Suggestion? {
-  claim if result is some(next) { @is_open_path(next.path) }
-  claim every other: List<Text> {
-    if @is_open_path(other) { result is not none }
+  // There's a suggestion just when there's an open path. Only a retry takes a resting step.
+  claim (result is not none) == any path: List<Text> { @is_open_path(path) }
+  claim if result is some(next) {
+    @is_open_path(next.path) and next.is_retry == not @is_usable_path(next.path)
   }
 
-  // Only a retry takes a resting step, and without one there are no retries.
-  claim if result is some(next) { next.is_retry == not @is_usable_path(next.path) }
-  claim if result is some(next) and next.is_retry {
-    next.is_exploring and identical(@explorer, old @explorer)
-  }
-
-  // While there's a usable path, retries never come in a row, and each is for a step that's due.
+  // When it retries. While there's a usable path, that's just when a retry is due.
   claim @rests.was_retry == if result is some(next) { next.is_retry } else { old @rests.was_retry }
-  claim every other: List<Text> {
-    if result is some(next) and next.is_retry and @is_usable_path(other) {
-      not old @rests.was_retry and any name in next.path { (old self).is_due(name) }
-    }
+  claim if result is some(next) and next.is_retry and @has_usable_path() {
+    (old self).is_retry_due_on(next.path)
   }
 
-  // A step that's due isn't forgotten.
   claim every other: List<Text> {
-    if @is_open_path(other)
-        and not old @rests.was_retry
-        and any name in other { (old self).is_due(name) } {
+    if @is_open_path(other) and (old self).is_retry_due_on(other) {
       result is some(next) and next.is_retry
     }
   }
 
-  // While no path is usable, each retry that passes over the latest total's open path counts down
-  // from at most 3, and only taking that path puts the count up again.
-  claim (result is some(next) and @is_latest(next.path))
-    or @fallback.turns_until_latest <= old @fallback.turns_until_latest - Int(@should_fall_back())
+  // While there's none, the latest total's path gets its turn.
+  claim (result is some(next) and @is_latest(next.path)) or @has_counted_down_to_latest(old self)
 
-  claim every other: List<Text> {
-    if @is_usable_path(other) {
-      result is some(next)
-        and (next.is_exploring or @estimated_total(next.path) <= @estimated_total(other))
-    }
+  // When it explores. A retry does, but takes no turn of the explorer's.
+  claim if result is some(retry) and retry.is_retry {
+    retry.is_exploring and identical(@explorer, old @explorer)
+  } else {
+    @explorer.follows(old @explorer, @memory.fit, result is some(next) and next.is_exploring)
+  }
+
+  // What it explores. No trip is wasted on a path that's well known, except by a revisit.
+  claim @explorer.paths == old @explorer.paths
+  claim if result is some(next) and next.is_exploring and not next.is_retry {
+    @is_in_exploring_set(next.path) and (@lacks_evidence(next.path) or @is_after_revisit(old self))
   }
 
   // Outside exploration, `estimate` answers for every usable path, and bears the suggestion out.
+  // By `estimate`'s own claims, no path then wins or loses by a step that no trip has taken.
   claim every other: List<Text> {
     if result is some(next) and not next.is_exploring and @is_usable_path(other) {
       @estimate(next.path) is some(best)
         and @estimate(other) is some(rival)
         and best.total <= rival.total
     }
-  }
-
-  // Outside exploration, no path wins or loses by a step that nothing is known about.
-  claim every other: List<Text> {
-    if result is some(next) and not next.is_exploring and @is_usable_path(other) {
-      every name in other { @was_taken(name) }
-    }
-  }
-
-  claim @explorer.paths == old @explorer.paths
-  claim if result is some(next) and next.is_exploring and not next.is_retry {
-    @is_in_exploring_set(next.path)
-  }
-
-  claim (result is some(retry) and retry.is_retry)
-    or @explorer.follows(old @explorer, @memory.fit, result is some(next) and next.is_exploring)
-
-  // No trip is wasted on a path that's well known, except by a revisit. The caller allowed those,
-  // and there are never two in a row.
-  claim if result is some(next) and next.is_exploring and not next.is_retry {
-    @evidence_on(next.path) < F64(@options.min_trips)
-      or (@options.keeps_exploring
-        and old @explorer.trips_since_revisit > 0
-        and @explorer.trips_since_revisit == 0)
   }
 
   if @next_retry() is some(path) {
@@ -248,23 +219,16 @@ fn Learner.next_retry(edit self) -> List<Text>? {
   claim if result is some(path) { @is_open_path(path) and not @is_usable_path(path) }
   claim @rests.was_retry
     == (result is not none or (not @has_usable_path() and old @rests.was_retry))
-
   claim every other: List<Text> {
-    if result is some(path) and @is_usable_path(other) {
-      not old @rests.was_retry and any name in path { (old self).is_due(name) }
-    }
+    if @is_open_path(other) and not @has_usable_path() { result is not none }
   }
 
+  claim if result is some(path) and @has_usable_path() { (old self).is_retry_due_on(path) }
   claim every other: List<Text> {
-    if @is_open_path(other)
-        and (not @has_usable_path()
-          or (not old @rests.was_retry and any name in other { (old self).is_due(name) })) {
-      result is not none
-    }
+    if @is_open_path(other) and (old self).is_retry_due_on(other) { result is not none }
   }
 
-  claim (result is some(path) and @is_latest(path))
-    or @fallback.turns_until_latest <= old @fallback.turns_until_latest - Int(@should_fall_back())
+  claim (result is some(path) and @is_latest(path)) or @has_counted_down_to_latest(old self)
 
   proof paths_agree(self)
 
@@ -384,6 +348,10 @@ pub fn Learner.resting_steps(self) -> List<Text> {
 // Returns what a path is expected to cost, even if no trip has taken it, or none if the totals that
 // are remembered leave that open.
 pub fn Learner.estimate(self, path: [Text]) -> Estimate? fails PathError {
+  // `next_path`'s claim on estimates would say nothing of a path for which this didn't return.
+  claim never panics
+  claim terminates
+
   claim succeeds == @network.is_path(path)
   claim if succeeds and result is some(estimate) {
     identical(estimate.total, @estimated_total(path)) and every name in path { @was_taken(name) }
@@ -593,6 +561,11 @@ pub spec fn Learner.is_due(self, name: Text) -> Bool {
   @network.has_step(name) and @rests.is_due(@network.number(name))
 }
 
+// Whether one of these steps is due, and the last suggestion wasn't a retry too.
+pub spec fn Learner.is_retry_due_on(self, path: [Text]) -> Bool {
+  not @rests.was_retry and any name in path { @is_due(name) }
+}
+
 pub spec fn Learner.is_usable_path(self, path: [Text]) -> Bool {
   @is_open_path(path) and every name in path { not @is_resting(name) }
 }
@@ -602,9 +575,11 @@ pub spec fn Learner.is_latest(self, path: [Text]) -> Bool {
   @fallback.latest == some(@network.numbered(path))
 }
 
-// Whether no path is usable, and the latest total's is open.
-pub spec fn Learner.should_fall_back(self) -> Bool {
-  not @has_usable_path() and @fallback.is_latest_open(@is_open)
+// Each retry that passes over the latest total's open path, while no path is usable, counts down
+// from at most 3. Only taking that path may put the count up again.
+pub spec fn Learner.has_counted_down_to_latest(self, before: Learner) -> Bool {
+  has_passed_over = not @has_usable_path() and @fallback.is_latest_open(@is_open)
+  @fallback.turns_until_latest <= before.fallback.turns_until_latest - Int(has_passed_over)
 }
 
 pub spec fn Learner.estimated_total(self, path: [Text]) -> F64 {
@@ -623,6 +598,17 @@ pub spec fn Learner.is_spanned(self, path: [Text]) -> Bool {
 
 pub spec fn Learner.evidence_on(self, path: [Text]) -> F64 {
   @memory.fit.evidence(@network.numbered(path))
+}
+
+pub spec fn Learner.lacks_evidence(self, path: [Text]) -> Bool {
+  @evidence_on(path) < F64(@options.min_trips)
+}
+
+// Whether a revisit has just been made. The caller allowed those, and there are never two in a row.
+pub spec fn Learner.is_after_revisit(self, before: Learner) -> Bool {
+  @options.keeps_exploring
+    and before.explorer.trips_since_revisit > 0
+    and @explorer.trips_since_revisit == 0
 }
 
 // A path that's open or usable by its names is so by its numbers too.
