@@ -1,7 +1,12 @@
 # routes
-A Stet package that learns the cheapest path through a network of stages when only each trip's total cost is seen. A request may pass through a choice of gateway, relay and backend, while its sender sees only the total delay. Paths share steps, so a few trips say what all the paths cost: ten stages of three choices have 59,049 paths, and 21 of them fix the totals of the rest.
+This Stet package finds the cheapest path through a network when you only see each trip's total cost. For example, a request may pass through a choice of gateway, relay and backend, while its sender sees only the total delay. The package also routes around steps that fail.
 
-Add it to your project with `stet add DIR local/routes`, where DIR is this folder.
+Paths share steps, so a few trips tell you what they all cost. Ten stages of three choices have 59,049 paths, and the totals of 21 are enough to work out the rest.
+
+It's proved that every suggestion is a real path that avoids the steps you've closed, and that outside exploration it has the lowest estimate of any usable path. That the estimates are right is only tested. [The last section](#whats-proved-and-whats-tested) has the details.
+
+## Getting started
+Add the package to your project with `stet add DIR local/routes`, where DIR is this folder. Then save this as src/main.stet, and run it with `stet run`.
 
 ```stet
 import local/routes { Learner, Step }
@@ -52,111 +57,99 @@ south > old (best) took 34
 south > old (exploring) took 34
 resting: new
 ```
-demo/main.stet is a longer program, with noisy delays and an outage.
+You describe the network as *steps*, each of which leads from one place to another. For each trip, you ask a `Learner` for a path, which is a list of steps' names, and then report how the trip went. Above, it explores three paths and works out that the fourth is best. When `new` keeps failing, it *rests* that step, and only retries it now and then.
 
-## Calls
-A step leads from one place to another, and the steps may not form a cycle. A path is a list of steps' names. It's *open* if it has no closed step, and *usable* if it has no resting step either. If a cost belongs to a server, make the server a step, as above. If it belongs to the link between two servers, make them places and the link a step, as bench/main.stet does.
+If a cost belongs to a server, make the server a step, as above. If it belongs to the link between two servers, make the link a step, as bench/main.stet does. demo/main.stet is a longer example, with noisy delays and an outage.
+
+## What every user should know
+- **Report every trip that fails,** with `report_failure`. If you report nothing, a path that's down may soon be the only one that's suggested. Don't report your timeout as a total, since that skews the estimates.
+- **Keep any penalty near your real totals.** Totals are averaged, so a large one takes a long time to wear off, unless it's forgotten. It can skew other paths too, even after you close its step.
+- **Totals go from -1e12 to 1e12,** both included, because of [rounding](#rounding). Any other is refused as a `BadTotal`, and none is capped or rescaled. Pick your unit to fit, since 1e12 nanoseconds is under 17 minutes.
+- **Nothing is forgotten by default,** so after many trips, a change in costs takes many more to show. If your costs change, set a [batch size](#when-costs-change).
+- **Compare paths, and not steps.** Totals rarely determine one step's cost, since adding 5 to every gateway and taking 5 from every relay changes none of them. To compare two gateways, `estimate` two paths that differ only there. Their `step_costs` can only be compared if there are two such estimates.
+
+A Learner is a plain value that does no input or output, and the same calls always get the same answers. To use one from several tasks, keep it in a shared type.
+
+## Calls and options
+A path is *open* if you've closed none of its steps. It's *usable* if none of them is resting either.
 
 | Call | What it does |
 |-|-|
-| `Learner.new(start, finish, steps, options)` | Fails if two steps share a name, or there's a cycle, or no path. The options may be left out. |
-| `next_path()` | Returns a path, whether it's exploring and whether it's a retry, or none if every path is closed. Trips may overlap. |
-| `report(path, total)` | Records a trip along any path, suggested or not. Fails if that isn't a path, or the total isn't a number from -1e12 to 1e12. |
-| `report_failure(path)` | Records that a trip failed, on any path, suggested or not. Fails if that isn't a path. |
-| `resting_steps()` | Lists the steps that failures have put to rest, closed or not, in the order of travel. |
+| `Learner.new(start, finish, steps, options)` | Makes a Learner. It fails if two steps share a name, or there's a cycle, or no path. |
+| `next_path()` | Suggests a path, or returns none if no path is open. Trips may overlap. |
+| `report(path, total)` | Records a trip's total. |
+| `report_failure(path)` | Records that a trip failed. |
 | `close(steps)`, `reopen(steps)` | Keep steps out of suggestions, and let them back in. What was learned is kept. |
-| `estimate(path)` | Returns a path's estimated total and how many trips' worth of evidence is behind it, or none if the totals leave it open. |
-| `inseparable_steps()` | Lists the steps that the totals can't tell apart, in groups that were on exactly the same trips. |
+| `estimate(path)` | Returns a path's estimated total, and its *evidence*, which is how many trips' worth is behind it. It returns none if the totals so far leave that unknown. |
 | `step_costs()` | Returns the fitted cost of each step that has been taken, and whether the totals determine it. |
+| `inseparable_steps()` | Groups the steps that the totals can't tell apart, because they were on exactly the same trips. |
+| `resting_steps()` | Lists the resting steps, closed or not, in the order of travel. |
 | `exploring_set()` | Returns the paths that exploration takes. |
 
-**Report every trip that fails,** with `report_failure`, and the Learner routes around a step that's down. Don't report your timeout as a total, since that skews the estimates. And if you report nothing, a path that's down may soon be the only one that's suggested.
+You may report any path from start to finish, whether or not it was suggested. Anything else is refused, and a refused call changes nothing.
 
-**Keep a penalty near your real totals.** Totals are averaged, so a large one takes a long time to wear off, unless a [batch size](#when-costs-change) has it forgotten. Closing its step doesn't take it out of the fit, where it can still skew the paths that it was compared with.
+The options may be left out. To set some, import `Options`, and pass a value such as `Options { batch_size: 1000 }`. Each number has to be at least 1.
 
-**Totals go from -1e12 to 1e12,** both included. Any other is refused as a `BadTotal`, and nothing is capped or rescaled. Larger totals need a coarser unit: 1e12 nanoseconds is under 17 minutes. The limit is there because of [rounding](#rounding).
-
-**A single step's cost is rarely determined,** even if it's in no group. Adding 5 to every gateway and taking 5 from every relay changes no total. To compare two gateways, compare the `estimate`s of two paths that differ only there. The difference between their `step_costs` only means something if there are two such estimates.
-
-A Learner is a plain value that does no input or output and the same calls always get the same answers. To use one from several tasks, keep it in a shared type.
+| Option | Default | What it sets |
+|-|-|-|
+| `min_trips` | 1 | How much evidence each path of the exploring set needs. |
+| `keeps_exploring` | true | Whether those paths are revisited after that. |
+| `strikes_to_rest` | 3 | How many failures put a step to rest. |
+| `longest_wait` | 256 | The longest wait between a resting step's retries. |
+| `batch_size` | none | How soon totals are forgotten. |
 
 ## How it explores
-The exploring set is a smallest set of usable paths of which every usable path is a weighted sum. It's picked so that no weight is beyond ±2, which limits how far noise is multiplied, and it's picked again when the usable steps change.
+The *exploring set* is a smallest set of usable paths of which every usable path is a weighted sum. No weight is beyond ±2, which limits how far noise is multiplied. A new set is picked only when the usable steps change.
 
-Its paths are suggested in turn until each has `min_trips` trips' worth of evidence (1 by default). After that you get the path with the lowest estimated total, apart from revisits to the set that get rarer: with d paths in it, n trips include about √(2nd). `Options { min_trips: 20, keeps_exploring: false }` explores harder at first, and makes no revisits.
+The set's paths are suggested in turn until each has `min_trips` of evidence. After that you get the path with the lowest estimate, apart from *revisits* to the set. In the kth round of revisits, one is due after every k suggestions of the best path. So with d paths in the set, n trips include about √(2nd) revisits.
 
-## When costs change
-By default nothing is forgotten, so after many trips a change takes many more to show. To have only recent totals count, set a batch size of 1 or more, with `Options` in your import:
-
-```stet
-var learner = Learner.new("client", "done", steps, Options { batch_size: 1000 })
-```
-Accepted totals are counted off in batches of that size, whatever their paths. Failures, refused reports and suggestions aren't counted. The report that fills a batch forgets the batch before it, so here the 2,000th total leaves just totals 1,001 to 2,000, and those count until the 3,000th. Every total that's remembered counts as much as any other.
-
-Estimates, their evidence, step costs and inseparable steps are as if a forgotten trip had never been reported. So `estimate` may go back to none, and a wrong total leaves no trace. Forgetting changes no strikes, rests or waits, opens or closes no step, and leaves the count toward revisits as it was.
-
-A path of the exploring set that's left with less than `min_trips` of evidence is explored again, even with revisits off. If trips overlap, the suggestions explore until those totals are in.
-
-**Picking a size.** A smaller one follows a change sooner, and gives noisier estimates.
-- With a size of n, your latest n totals always count, and everything from before a change is gone within 2n. So start with half the number of trips that you can bear to spend on the wrong path.
-- Make it at least **20 × (`exploring_set().size` × `min_trips` + trips under way)**, since each batch may spend the number in parentheses exploring. Then that takes up to 5% of your trips, besides revisits. For trips under way, count the most suggestions that you ask for while you wait for one total. With 7 paths in the set and the default `min_trips`, that gives 140 if you report at once, 340 with 10 under way, and 2,140 with 100.
-- A size that's too small is accepted. **At half of `exploring_set().size` × `min_trips` or less, the Learner's own trips never give it enough evidence, and it explores for good.**
-- Most totals are for the best path. As revisits get rare, the others rest on little more than `min_trips` trips each, so if your totals are noisy, raise that too.
-
-We measured these on three stages of three choices, whose exploring set has 7 paths, with noise of 5 ms in each total, and each reported at once. They're averages over 40 runs, after the first 20,000 trips. Some 50,000 trips in, a relay became the best by 10 ms.
-
-| `batch_size` | Trips until it's suggested as best | Error in the second best path's estimate | Trips that explore |
-|-:|-:|-:|-:|
-| 30 | 30 | 3.5 ms | 12% |
-| 100 | 150 | 3.3 ms | 4% |
-| 1,000 | 860 | 2.6 ms | 1% |
-| 10,000 | 9,600 | 0.9 ms | 1% |
-| none | over 20,000 | 0.4 ms | 1% |
+- **With revisits off, noise can hide the best path for good.** So only set `keeps_exploring: false` if your totals have little noise.
+- **Each change to the usable steps restarts the turn through the set.** If a step closes or reopens before every suggestion, and no totals come in, you may get the same path every time.
 
 ## When trips fail
-A failure changes nothing that was learned from totals. It gives each of its steps a strike, unless one of them is already resting, which explains it. A step rests once it has 3 strikes, and then counts as closed for the best path, the exploring set and estimates. A total on any path clears its steps' strikes, and ends their rests.
-
-Only a retry takes a resting step. It's marked with both `is_exploring` and `is_retry`, and you report it like any other trip.
-- A resting step is due for a retry after a wait of 1 suggestion. Each retry for it doubles the wait, up to 256, whether or not you report that trip.
-- The step that's been due longest goes first, but never straight after another retry. One whose every path has a closed step is passed over, and stays due.
-- A step's first retry, and at least every second one after that, is *careful*: it takes as few other resting steps as it can. A *free* retry may take any open path through its step. So a repaired step may need two waits to come back when others rest too.
-- A step's retries vary their other steps. While it keeps resting, they sooner or later take every open path through it, whatever else rests. That can be a very long time if there are many.
-- If no open path is usable, every suggestion is a retry, and doubles no wait. At least one in every four of these takes the path of your latest accepted total, if that's open. With n open paths, any 4n of them take them all.
-- Retries go on when revisits are off, and don't affect the count toward revisits.
-
-`Options { strikes_to_rest: 1, longest_wait: 16 }` gives up on a step sooner, and notices sooner that it's back. Each has to be at least 1.
+A failure changes nothing that was learned from totals. It gives each of its steps a *strike*, unless one of them is already resting, which explains it. A step with `strikes_to_rest` strikes rests, and counts as closed for the best path, the exploring set and estimates. A total clears its steps' strikes, and ends their rests.
 
 Closing stays your decision. It changes no strikes, rests or waits, and the end of a rest never reopens a step.
 
-**A step that fails only sometimes, or only beside a certain other step, keeps coming back,** since one total clears it. To keep it out, close it.
+### Retries
+Only a *retry* takes a resting step. It's marked with both `is_exploring` and `is_retry`, and you report it like any other trip. Retries go on when revisits are off, and don't count toward them.
 
-**If some paths always fail though their steps work, the Learner may never settle on the best one.** Say that in the first example, `north` can only reach `old`, and `south` only `new`. The two crossed paths may never get an estimate, so they're explored until steps rest, and those may be the best path's. A retry brings them back, and it starts over. With the default options about 3% of trips fail, and nearly all the others may take the worse path.
+- A resting step is due for a retry after a wait of 1 suggestion. Each retry for it doubles the wait, up to `longest_wait`, whether or not you report that trip.
+- A retry that's due comes before any other suggestion, but never straight after another retry. The step that's been due longest goes first. One that's on no open path is passed over, and stays due.
+- A step's first retry, and at least every second one after that, is *careful*: it takes as few other resting steps as it can. The others are *free* to take any. So a repaired step may need two waits to come back when others rest too.
+- While a step keeps resting, its retries sooner or later take every open path through it. That can take very long if there are many.
+- If no path is usable, every suggestion is a retry, and doubles no wait. At least one in four takes the path of your latest accepted total, if that's open. With n open paths, any 4n of these retries take them all.
 
-So describe such a network in a way that makes the crossed choices not paths at all. Give each region a place of its own:
+### What failures still cost
+- **Each step that's down fails about one trip in `longest_wait`.** Where links are the steps, one dead relay failed 4%, 8% and 15% of trips on the bench's 60, 220 and 840 steps.
+- **If no path is usable and the latest total's path is down too, finding one that works can be slow.** On 20 stages with a step down in each, thousands of trips in a row sometimes failed.
+- **A step that fails only sometimes, or only beside a certain other step, keeps coming back,** since one total clears it. To keep it out, close it.
+- **If some paths always fail though their steps work, the Learner may never settle on the best one.** Say that in the first example, `north` can only reach `old`, and `south` only `new`. Exploring the crossed paths keeps putting good steps to rest. With the default options about 3% of trips fail, and nearly all the others may take the worse path. To avoid that, give each region a place of its own, such as "north hub" and "south hub", so that the crossed choices aren't paths at all.
 
-```stet
-steps = [
-  Step { name: "north", from: "client", to: "north hub" },
-  Step { name: "old", from: "north hub", to: "done" },
-  Step { name: "south", from: "client", to: "south hub" },
-  Step { name: "new", from: "south hub", to: "done" },
-]
-```
+## When costs change
+With a `batch_size`, accepted totals are counted off in batches, whatever their paths. Failures, refused reports and suggestions aren't counted. The report that fills a batch forgets the batch before it. So with a size of 1,000, the 2,000th total leaves just totals 1,001 to 2,000, and those count until the 3,000th. Every total that's *remembered* counts as much as any other.
+
+A forgotten total leaves no trace in estimates, evidence, step costs or inseparable steps, so `estimate` may go back to none. A path of the exploring set that's left with less than `min_trips` of evidence is explored again, even with revisits off, until its totals are in. Forgetting changes no strikes, rests or waits, opens or closes no step, and keeps the count toward revisits.
+
+A smaller size follows a change sooner, but explores more and gives noisier estimates. On three stages of three choices with noisy totals, a size of 100 found a new best path in about 150 trips, and 4% of trips explored. A size of 1,000 took 860 trips, and 1% explored.
+
+- With a size of n, your latest n totals always count, and everything from before a change is gone within 2n. So start with half the number of trips that you can bear to spend on the wrong path.
+- Make it at least **20 × (`exploring_set().size` × `min_trips` + trips under way)**. Then exploring takes up to 5% of your trips, besides revisits. For trips under way, count the most suggestions that you ask for while you wait for one total. With 7 paths in the set and 10 trips under way, the default `min_trips` gives 340.
+- A size that's too small is accepted. **At half of `exploring_set().size` × `min_trips` or less, the Learner's own trips never give it enough evidence, and it explores for good.**
+- If your totals are noisy, raise `min_trips` too. As revisits get rare, paths other than the best have little more evidence than that.
 
 ## Rounding
 Rounding spreads a little of each total to other paths, even once its step is closed. With one total as large as the limit, and any number of ordinary ones, an estimate differs from the exact least-squares fit by at most
 
 **0.05 × (1 + S / 1e12) / √e**
 
-S is the sum of the costs that `step_costs` returns, ignoring their signs. e is the estimate's `evidence`, or 1 if it has more than that.
+S is the sum of the `step_costs`, ignoring their signs. e is the estimate's evidence, or 1 if it has more. This general bound covers up to a few hundred steps, with trips that the Learner suggests or that are picked at random. It's measured, and not proved.
 
-**That covers networks of up to a few hundred steps, with trips that the Learner suggests or that are picked at random.** It's measured, and not proved. In over 2 million runs on up to 495 steps, the worst error was a third of the bound.
+- **The bound can be large.** Trips that only just fix the totals can multiply a huge one thousands of times. On ten stages, 21 random trips gave an error of 20,000, among estimates of up to 5e15.
+- **On the first example's network, and on three stages of three choices, the error is within 0.01,** whatever the trips. The one known exception is on three stages, where rare trips put a path with under a tenth of a trip's evidence off by up to 0.015.
+- **Outside those cases, rounding can be far worse, even with ordinary totals.** Paths that you pick yourself can be so nearly mixes of each other that even a reported one is off by as much as the noise. On 400 stages, noise of 5 put such estimates off by up to 9. Several huge totals add their errors, and larger networks may have more.
 
-If S is 1e12, the bound is 0.1 for a path that has had a trip. But trips that only just fix the totals leave some paths with very little evidence, and can multiply a total at the limit thousands of times. On ten stages, 21 random trips gave an error of 20,000, among estimates of up to 5e15.
-
-**On the first example's network, and on three stages of three choices, it's within 0.01,** whatever the trips. We know of one exception, on three stages. Trips that were searched out to leave a path with under a tenth of a trip's evidence have put its estimate off by as much as 0.015.
-
-**Outside those, rounding can be far worse, even with ordinary totals.** Paths that you pick yourself can come so close to being mixes of each other that the fit can't tell, and then even a path that you reported can be off by as much as the noise. On 400 stages of two choices, where each trip left one base path in a window that slid along, noise of 5 put estimates off by up to 9. Several huge totals add their errors, and larger networks may have more.
+A path is *spanned* if the remembered totals fix its total. One that misses that by less than about a millionth counts as spanned, and gets an estimate. After ten million trips that margin grows, up to a thousandth. Once the exploring set has its evidence, every usable path gets an estimate, and may add up several such differences.
 
 ## Speed
 Memory, and the time for a trip, grow with the square of the number of steps, and not with the number of paths or trips. `new`, `close`, `reopen`, the first `next_path` after those two, and `step_costs` grow with its cube at worst. These times are from bench/main.stet, whose paths have four steps:
@@ -168,67 +161,40 @@ Memory, and the time for a trip, grow with the square of the number of steps, an
 | 840 | 0.3 ms | 15 ms | 0.2 s |
 | 2,112 | 7 ms | 0.1 s | 9 s |
 
-A batch size doubles the memory, and makes a trip take two or three times as long, however large the size is. The first `next_path` after forgetting can take as long as the first after a `close`.
+- Long paths make `new`, `close` and `reopen` slower. With 2,000 steps in 400 stages, each takes about 3 s.
+- A report that begins or ends a rest costs as much as a `close`, including the slow `next_path` after it. One step going down can cost that once for each step of a path, since they may rest together and come back one at a time.
+- A batch size, however large, doubles the memory, and makes a trip take two or three times as long. The first `next_path` after forgetting can be as slow as the first after a `close`.
 
-Long paths make `new`, `close` and `reopen` slower: with 2,000 steps in 400 stages, each takes about 3 s.
+## What's proved and what's tested
+The proofs cover every call that returns. They share one gap: **the arithmetic of the least-squares fit is only tested.** That gives each path's estimate and evidence, and finds whether it's spanned.
 
-A report that begins or ends a rest takes as long as a `close`, and slows the next `next_path` as much. All the steps of a failing path may rest together and come back one at a time, so one step going down can cost that once for each step of a path.
+**These are proved.**
+- You get a suggestion just when there's an open path, and it's always an open path from start to finish. It's a retry just when it takes a resting step, and every retry is marked as exploring.
+- Outside exploration, every usable path has an estimate, and none is lower than the suggestion's.
+- The exploring set holds only usable paths, at least one if there are any, and never more than the graph has steps. It only changes when the usable steps do.
+- Apart from retries, the Learner explores only paths of that set. It does so until it has found `min_trips` of evidence on each, to within a millionth of a trip, and after that just when a revisit is due. It checks the evidence again after forgetting, and after a change to the usable steps.
+- No call changes the options. No retry, report, closing or reopening changes the count toward revisits.
+- Strikes are given and cleared as described above, and in no other way. `resting_steps` lists just the steps that have enough.
+- While there's a usable path, a retry comes just when a step on an open path is due and the last suggestion wasn't a retry. It takes a step that's due. While there's none, at most three retries in a row pass over the latest total's path, if that's open.
+- A total changes no strikes, rests or waits but those of its own steps. Closing and reopening change none. They open and close just the steps that you name, and no other call does.
+- The two reports accept just the paths and totals described above. A refused call changes nothing, and only `report` changes what's learned.
+- Totals are forgotten just as described above. Estimated totals and step costs come from a fit that is, to the last bit, what a new Learner's would be after just the remembered totals.
+- `estimate` answers just for the paths that the fit finds to be spanned, and for every usable path once `next_path` has found enough evidence on the whole set.
+- `step_costs` lists just the steps that a remembered trip has taken. `inseparable_steps` lists two steps together just when each such trip has taken both or neither, and lists no step twice or alone.
 
-## What's proved
-These hold for every call that returns.
-
-They share one gap: **the arithmetic of the least-squares fit is only tested.** That gives each path's estimated total and its evidence, and finds whether the path is *spanned*, which means that the remembered totals fix its total. So it's proved that you get the path with the lowest estimate, but not that the estimates are right.
-
-**Suggestions**
-- Every suggestion is a connected path from start to finish that avoids closed steps, and there's a suggestion whenever there's such a path, whatever has failed.
-- A suggestion is a retry just when it takes a resting step, and every retry is marked as exploring.
-- Outside exploration, `estimate` answers for every usable path, and none has a lower total than the suggestion, to the last bit.
-- An exploring suggestion that isn't a retry is in the exploring set. Either it has less than `min_trips` of evidence, or it's a revisit.
-- After `new`, after each change to which steps are usable, and after forgetting, it explores until it has found `min_trips` of evidence on every path of the set, to within a millionth of a trip.
-- After that, apart from retries, it explores just when a revisit is due. In the kth round of revisits to the set, one is due after every k suggestions of the best path. None is if `keeps_exploring` is off.
-- No retry, `close`, `reopen`, `report` or `report_failure` changes the options or the count toward revisits.
-- The exploring set holds only usable paths, at least one if there are any, and never more than the graph has steps.
-
-**Failures**
-- `report_failure` accepts every path from start to finish, and nothing else. It gives each step of the path one strike, or none if one of them is resting. An accepted total clears its steps' strikes. Nothing else changes any strikes.
-- `resting_steps` lists just the steps that have `strikes_to_rest` strikes. Their order is only tested.
-- While there's a usable path, retries never come in a row, and each takes a step that's due. If an open path has a step that's due, the next suggestion is a retry, unless the last one was. Counting the waits that make a step due is only tested.
-- While no path is usable and the path of your latest accepted total is open, at most three retries in a row take another.
-- `close` and `reopen` change no strikes, rests or waits.
-
-**What's learned**
-
-Here a trip only counts if its total is remembered, so one that failed or was forgotten doesn't.
-- `estimate` answers just for the paths that the fit finds to be spanned, and for every usable path once `next_path` has found enough evidence on the whole exploring set. That the totals really fix all of those is only tested.
-- `step_costs` lists just the steps that some trip has taken.
-- `inseparable_steps` lists two steps together exactly when each trip has taken both or neither. It lists no step twice, and none alone.
-
-**Forgetting**
-- With no batch size, every accepted total is remembered. With a size of n, a batch is forgotten just when the next one fills, so the latest n totals are always remembered, and fewer than 2n in all.
-- A forgotten total has no effect on any estimated total or step cost. They're worked out from a fit that is, to the last bit, what a new Learner's would be after just the remembered totals.
-- Whether or not it forgets, a report changes no strikes, rests or waits but those of its own steps. It only picks a new exploring set if the usable steps change.
-
-**Changes**
-- `close` and `reopen` change which steps are open exactly as you ask, and no other call changes that.
-- `report` accepts exactly the paths with a total from -1e12 to 1e12, and no other call changes the fit or which steps are inseparable. A refused `report`, `report_failure`, `close` or `reopen` changes nothing.
-
-**Checked at run time,** with a panic if it's ever false:
-- The exploring set takes every step that's on a usable path. Given that, it's proved that a step with no remembered total never counts as costing nothing: no path through it has an estimate, and exploration goes on while it's on a usable path.
-- `new`'s numbering of places and steps matches your description.
+**These are checked at run time,** with a panic if one is ever false.
+- The exploring set takes every step that's on a usable path. Given that, it's proved that a step with no remembered total never counts as costing nothing. No path through it has an estimate, and exploration goes on while it's on a usable path.
+- The Learner's numbering of places and steps matches your description.
 - The costs that estimates are added up from are finite. Those that `step_costs` returns aren't checked.
 - A step that's picked for a retry is on an open path.
 
-**Only tested,** mostly on random networks against a list of every path and trip:
-- The estimates, their evidence and the step costs are the least-squares ones. A path has an estimate just when the trips span it, and a step's cost is determined just when they fix it.
-- The [bound on rounding](#rounding), against a fit in exact arithmetic. The tests go up to 300 steps, and on the first example's network, to a million trips.
-- The fit uses floats, so a path that differs from a spanned one by less than about a millionth counts as spanned. After ten million trips that margin grows with the trips, up to a thousandth. Once the exploring set has its evidence, any usable path counts as spanned, and may add up several such differences.
-- Those margins, and that the fit survives billions of trips, are tested past a million trips by adding their rounding by hand.
-- The exploring set spans the usable paths, with weights within ±2, and has none to spare.
-- A path's evidence grows with its trips, so exploring ends if enough of them are remembered.
-- How soon a change in costs is followed, and how many trips explore at the advised batch size.
-- The order in which the set's paths are explored and revisited.
-- How the waits grow, that the step that's been due longest goes first, and which of its retries take as few other resting steps as they can.
-- How retries vary, that no open path through a resting step goes untried for good, and that you're never left on failing paths for good while you report every trip and some open path keeps working.
-- Which networks `new` refuses.
+**These are only tested,** mostly on random networks against a list of every path and trip.
+- Estimates, evidence and step costs are the least-squares ones. A path has an estimate, and a step's cost is determined, just when the totals fix it.
+- The bounds on rounding hold against a fit in exact arithmetic, on up to 300 steps, and to a million trips on the first example's network. Past a million trips, the tests of the margins add the rounding by hand.
+- The exploring set spans the usable paths, with weights within ±2, and has none to spare. Its paths are explored and revisited in turn, and exploring ends if enough trips are remembered.
+- A change in costs is followed as soon as described, and few trips explore at the advised batch size.
+- Waits are counted and grow as described, and the step that's been due longest goes first. Its first retry and at least every second one are careful, and retries leave no open path untried for good.
+- You're never left on failing paths for good, so long as you report every trip and some open path keeps working.
+- `new` refuses the right networks, and `resting_steps` is in the right order.
 
-Time and memory are only measured.
+Time, memory and the figures on what failures cost are only measured. If you're changing the package, start with NOTES.md and tests/README.md.

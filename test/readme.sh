@@ -20,5 +20,5 @@ first_block stet > src/main.stet
 first_block text > "$project/expected"
 test -s "$project/expected"
 
-stet run src/main.stet > "$project/printed"
+stet run > "$project/printed"
 diff "$project/expected" "$project/printed"
