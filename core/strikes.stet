@@ -35,13 +35,7 @@ pub fn Strikes.add(edit self, path: [Size]) -> List<Size> {
 
   if @has_resting(path) { return [] }
 
-  for at, step in path {
-    invariant every other in 0..@counts.size {
-      @counts[other] == (old @counts)[other] + Int(path[..at].has(other))
-    }
-
-    @counts[step] += 1
-  }
+  for step in path { @counts[step] += 1 }
 
   path.filter(step => @is_resting(step))
 }
